@@ -5,9 +5,11 @@
 
 pub module
 
-part src/terms
+part src/terms, src/notation
 
 import big { Nat }
+import scan
+import system
 import ./theory/forms { is_less, is_normal }
 
 // An ordinal as mathematics, which only claims can use.
@@ -67,6 +69,25 @@ pub fn Ordinal.is_zero(self) -> Bool {
 
   @terms().is_empty()
 }
+
+pub fn Ordinal.is_finite(self) -> Bool {
+  claim result == (@form() is :zero | :term(:zero, _, _))
+
+  first = @terms().first() else return true
+  first.exponent.is_zero()
+}
+
+// Returns the ordinal as a number, or none if it's infinite.
+pub fn Ordinal.to_nat(self) -> Nat? {
+  claim (result is not none) == @is_finite()
+  claim if result is some(n) { @form() == forms.finite(n.value()) }
+
+  first = @terms().first() else return Nat.zero()
+  if first.exponent.is_zero() { first.coefficient } else { none }
+}
+
+// Returns the ordinal as an Int, or none if it's infinite or too large for one.
+pub fn Ordinal.to_int(self) -> Int? { (try @to_nat()).to_integer().to_int() }
 
 // Returns -1, 0 or 1, as this ordinal is less than, equal to or greater than the other.
 pub fn Ordinal.compare(self, other: Ordinal) -> Int {

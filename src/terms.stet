@@ -23,6 +23,20 @@ proof fn first_term(terms: [Term], at: Int) {
   prove terms[at..][1..] == terms[at + 1..]
 }
 
+// What `is_normal` asks, term by term.
+spec fn are_falling(terms: [Term]) -> Bool {
+  (every term in terms { term.coefficient.value() > 0 }) and every at in 1..terms.size {
+    is_less(terms[at].exponent.form(), terms[at - 1].exponent.form())
+  }
+}
+
+proof fn falling_is_normal(terms: [Term]) {
+  require are_falling(terms)
+  claim is_normal(form_of(terms))
+
+  if terms.size > 0 { falling_is_normal(terms[1..]) }
+}
+
 proof fn form_decides_terms(a: [Term], b: [Term]) {
   claim (a == b) == (form_of(a) == form_of(b))
 
