@@ -5,12 +5,13 @@
 
 pub module
 
-part src/terms, src/notation
+part src/terms, src/notation, src/sums
 
 import big { Nat }
 import scan
 import system
 import ./theory/forms { is_less, is_normal }
+import ./theory/sums { minus, plus }
 
 // An ordinal as mathematics, which only claims can use.
 pub type Form = forms.Form
@@ -98,14 +99,11 @@ pub fn Ordinal.compare(self, other: Ordinal) -> Int {
   ours = @terms()
   theirs = other.terms()
   for at in 0..min(ours.size, theirs.size) {
-    invariant is_less(@form(), other.form()) == is_less(form_of(ours[at..]), form_of(theirs[at..]))
-    invariant (@form() == other.form()) == (form_of(ours[at..]) == form_of(theirs[at..]))
+    invariant is_less(@form(), other.form()) == is_less(@tail(at), other.tail(at))
+    invariant (@form() == other.form()) == (@tail(at) == other.tail(at))
 
-    proof {
-      first_term(ours, at)
-      first_term(theirs, at)
-    }
-
+    proof @split_at(at)
+    proof other.split_at(at)
     proof forms.order_is_total(ours[at].exponent.form(), theirs[at].exponent.form())
     by_exponent = ours[at].exponent.compare(theirs[at].exponent)
     if by_exponent != 0 { return by_exponent }

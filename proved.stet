@@ -1,8 +1,9 @@
 // The laws that the package's users rely on, each about the functions that they call. This file is
-// only here for its proofs.
+// only here for its proofs. A law that builds ordinals is a function that's proved to return true.
 
 import ./ordinals { Ordinal }
 import ./theory/forms
+import ./theory/sums
 
 // Any two ordinals compare one way, and `compare` calls them equal only if they're `==`.
 pub proof fn comparison_is_total(a: Ordinal, b: Ordinal) {
@@ -17,4 +18,37 @@ pub proof fn comparison_is_transitive(a: Ordinal, b: Ordinal, c: Ordinal) {
   claim if a.is_less_than(b) and b.is_less_than(c) { a.is_less_than(c) }
 
   forms.order_is_transitive(a.form(), b.form(), c.form())
+}
+
+pub fn addition_is_associative(a: Ordinal, b: Ordinal, c: Ordinal) -> Bool {
+  claim result
+
+  proof sums.plus_is_associative(a.form(), b.form(), c.form())
+  are_equal(a.add(b).add(c), a.add(b.add(c)))
+}
+
+// Progress in the last part of a sum is never lost.
+pub fn addition_keeps_order(a: Ordinal, b: Ordinal, c: Ordinal) -> Bool {
+  claim result == b.is_less_than(c)
+
+  proof if b.is_less_than(c) { sums.plus_keeps_order(a.form(), b.form(), c.form()) }
+  proof if c.is_less_than(b) { sums.plus_keeps_order(a.form(), c.form(), b.form()) }
+  proof forms.order_is_total(b.form(), c.form())
+  proof forms.order_is_total(sums.plus(a.form(), b.form()), sums.plus(a.form(), c.form()))
+  a.add(b).is_less_than(a.add(c))
+}
+
+pub fn addition_undoes_subtraction(a: Ordinal, start: Ordinal) -> Bool {
+  claim result
+
+  rest = a.checked_sub(start) else return a.is_less_than(start)
+  proof sums.plus_undoes_minus(a.form(), start.form())
+  are_equal(start.add(rest), a)
+}
+
+fn are_equal(a: Ordinal, b: Ordinal) -> Bool {
+  claim result == (a.form() == b.form())
+
+  proof a.equals_by_form(b)
+  a == b
 }

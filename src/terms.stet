@@ -10,17 +10,63 @@ fn of_terms(take terms: List<Term>) -> Ordinal {
   Ordinal { sum: Frozen.of(terms) }
 }
 
+// Returns the ordinal that has the terms of `front`, and then those of `back` from `at` on.
+fn joined(take front: List<Term>, back: Ordinal, at: Size) -> Ordinal {
+  require at <= back.terms().size
+  proved require is_normal(followed_by(front, back.tail(at)))
+  claim result.form() == followed_by(old front, back.tail(at))
+
+  proof joining(front, back.terms()[at..])
+  front.extend(back.terms()[at..])
+  of_terms(front)
+}
+
 spec fn form_of(terms: [Term]) -> Form {
   if terms.size == 0 { return :zero }
   :term(form_of(terms[0].exponent.sum.value), terms[0].coefficient.value(), form_of(terms[1..]))
 }
 
-proof fn first_term(terms: [Term], at: Int) {
-  require 0 <= at < terms.size
-  claim form_of(terms[at..])
-    == :term(terms[at].exponent.form(), terms[at].coefficient.value(), form_of(terms[at + 1..]))
+// The form of the terms from `at` on.
+spec fn Ordinal.tail(self, at: Int) -> Form {
+  opaque
+  if 0 <= at <= @sum.size { form_of(@sum.value[at..]) } else { :zero }
+}
 
-  prove terms[at..][1..] == terms[at + 1..]
+spec fn Term.before(self, rest: Form) -> Form {
+  :term(@exponent.form(), @coefficient.value(), rest)
+}
+
+// Lets a loop say that the terms it has built, followed by the work that's left, are the answer.
+spec fn followed_by(terms: [Term], rest: Form) -> Form {
+  if terms.size == 0 { rest } else { terms[0].before(followed_by(terms[1..], rest)) }
+}
+
+proof fn Ordinal.split_at(self, at: Int) {
+  require 0 <= at <= @sum.size
+  claim is_normal(@tail(at)) and is_normal(@tail(at + 1)) and @tail(0) == @form()
+  claim @tail(at) == if at < @sum.size { @sum.value[at].before(@tail(at + 1)) } else { :zero }
+  decreases at
+
+  if at > 0 { @split_at(at - 1) }
+  if at < @sum.size { prove @sum.value[at..][1..] == @sum.value[at + 1..] }
+}
+
+proof fn pushing(terms: [Term], term: Term, rest: Form) {
+  claim followed_by(terms + [term], rest) == followed_by(terms, term.before(rest))
+
+  if terms.size > 0 {
+    pushing(terms[1..], term, rest)
+    prove (terms + [term])[1..] == terms[1..] + [term]
+  }
+}
+
+proof fn joining(front: [Term], back: [Term]) {
+  claim form_of(front + back) == followed_by(front, form_of(back))
+
+  if front.size > 0 {
+    joining(front[1..], back)
+    prove (front + back)[1..] == front[1..] + back
+  }
 }
 
 // What `is_normal` asks, term by term.

@@ -6,6 +6,8 @@ pub spec type Form = zero | term(Form, Int, Form)
 
 // The first term that differs decides, by its exponent and then by its coefficient.
 pub spec fn is_less(a: Form, b: Form) -> Bool {
+  claim if result { a != b }
+
   :term(f, d, b_rest) = b else return false
   :term(e, c, a_rest) = a else return true
   if e != f { is_less(e, f) } else if c != d { c < d } else { is_less(a_rest, b_rest) }
