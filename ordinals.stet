@@ -5,12 +5,13 @@
 
 pub module
 
-part src/terms, src/notation, src/sums
+part src/terms, src/notation, src/sums, src/products
 
 import big { Nat }
 import scan
 import system
 import ./theory/forms { is_less, is_normal }
+import ./theory/products { times }
 import ./theory/sums { minus, plus }
 
 // An ordinal as mathematics, which only claims can use.

@@ -3,6 +3,7 @@
 
 import ./ordinals { Ordinal }
 import ./theory/forms
+import ./theory/products
 import ./theory/sums
 
 // Any two ordinals compare one way, and `compare` calls them equal only if they're `==`.
@@ -31,10 +32,7 @@ pub fn addition_is_associative(a: Ordinal, b: Ordinal, c: Ordinal) -> Bool {
 pub fn addition_keeps_order(a: Ordinal, b: Ordinal, c: Ordinal) -> Bool {
   claim result == b.is_less_than(c)
 
-  proof if b.is_less_than(c) { sums.plus_keeps_order(a.form(), b.form(), c.form()) }
-  proof if c.is_less_than(b) { sums.plus_keeps_order(a.form(), c.form(), b.form()) }
-  proof forms.order_is_total(b.form(), c.form())
-  proof forms.order_is_total(sums.plus(a.form(), b.form()), sums.plus(a.form(), c.form()))
+  proof sums.plus_keeps_order(a.form(), b.form(), c.form())
   a.add(b).is_less_than(a.add(c))
 }
 
@@ -44,6 +42,29 @@ pub fn addition_undoes_subtraction(a: Ordinal, start: Ordinal) -> Bool {
   rest = a.checked_sub(start) else return a.is_less_than(start)
   proof sums.plus_undoes_minus(a.form(), start.form())
   are_equal(start.add(rest), a)
+}
+
+pub fn multiplication_is_associative(a: Ordinal, b: Ordinal, c: Ordinal) -> Bool {
+  claim result
+
+  proof products.times_is_associative(a.form(), b.form(), c.form())
+  are_equal(a.mul(b).mul(c), a.mul(b.mul(c)))
+}
+
+pub fn multiplication_distributes(a: Ordinal, b: Ordinal, c: Ordinal) -> Bool {
+  claim result
+
+  proof products.times_distributes(a.form(), b.form(), c.form())
+  are_equal(a.mul(b.add(c)), a.mul(b).add(a.mul(c)))
+}
+
+// Progress in the last factor of a product is never lost, unless the first is 0.
+pub fn multiplication_keeps_order(a: Ordinal, b: Ordinal, c: Ordinal) -> Bool {
+  claim result
+
+  if a.is_zero() or not b.is_less_than(c) { return true }
+  proof products.times_keeps_order(a.form(), b.form(), c.form())
+  a.mul(b).is_less_than(a.mul(c))
 }
 
 fn are_equal(a: Ordinal, b: Ordinal) -> Bool {

@@ -25,6 +25,19 @@ pub fn Plain.add(self, other: Plain) -> Plain {
   Plain { powers }
 }
 
+// Adds a copy of self for each 1 in other. For a higher power, the copies' limit is a power of w.
+pub fn Plain.mul(self, other: Plain) -> Plain {
+  var product = Plain {}
+  highest = @powers.first() else return product
+  for power in other.powers {
+    product = product.add(
+      if power.powers.is_empty() { self } else { Plain { powers: [highest.add(power)] } }
+    )
+  }
+
+  product
+}
+
 pub fn plain(ordinal: Ordinal) -> Plain {
   var powers = List<Plain>()
   for term in ordinal.terms() {

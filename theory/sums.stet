@@ -40,18 +40,29 @@ pub proof fn plus_is_associative(a: Form, b: Form, c: Form) {
   }
 }
 
-pub proof fn plus_keeps_order(a: Form, b: Form, c: Form) {
+proof fn plus_is_rising(a: Form, b: Form, c: Form) {
   require is_normal(a), is_normal(b), is_normal(c), is_less(b, c)
   claim is_less(plus(a, b), plus(a, c))
 
   if a is :term(e, _, a_rest) and c is :term(g, _, _) {
     order_is_total(e, g)
-    plus_keeps_order(a_rest, b, c)
+    plus_is_rising(a_rest, b, c)
     if b is :term(f, _, _) {
       order_is_total(e, f)
       order_is_transitive(e, f, g)
     }
   }
+}
+
+pub proof fn plus_keeps_order(a: Form, b: Form, c: Form) {
+  require is_normal(a), is_normal(b), is_normal(c)
+  claim is_less(plus(a, b), plus(a, c)) == is_less(b, c)
+  claim (plus(a, b) == plus(a, c)) == (b == c)
+
+  order_is_total(b, c)
+  order_is_total(plus(a, b), plus(a, c))
+  if is_less(b, c) { plus_is_rising(a, b, c) }
+  if is_less(c, b) { plus_is_rising(a, c, b) }
 }
 
 pub proof fn plus_undoes_minus(a: Form, b: Form) {
