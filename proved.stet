@@ -67,6 +67,14 @@ pub fn multiplication_keeps_order(a: Ordinal, b: Ordinal, c: Ordinal) -> Bool {
   a.mul(b).is_less_than(a.mul(c))
 }
 
+pub fn division_rebuilds_the_dividend(dividend: Ordinal, divisor: Ordinal) -> Bool {
+  claim result
+
+  found = dividend.div_rem(divisor) else return divisor.is_zero()
+  are_equal(divisor.mul(found.quotient).add(found.remainder), dividend)
+    and found.remainder.is_less_than(divisor)
+}
+
 fn are_equal(a: Ordinal, b: Ordinal) -> Bool {
   claim result == (a.form() == b.form())
 

@@ -48,8 +48,7 @@ pub fn Ordinal.checked_sub(self, start: Ordinal) -> Ordinal? {
       return joined([], self, at)
     }
 
-    coefficient = term.coefficient.checked_sub(start.terms()[at].coefficient)
-      else panic("the first term that differs is larger in the larger ordinal")
+    coefficient = term.coefficient.checked_sub(start.terms()[at].coefficient) else never
     if not coefficient.is_zero() {
       return joined([Term { exponent: term.exponent, coefficient }], self, at + 1)
     }

@@ -12,6 +12,8 @@ pub spec fn plus(a: Form, b: Form) -> Form {
 
 // What's left of a after its beginning b, if b is at most a.
 pub spec fn minus(a: Form, b: Form) -> Form {
+  claim if a == b { result == :zero }
+
   :term(e, c, a_rest) = a else return a
   :term(f, d, b_rest) = b else return a
   if e != f { a } else if c != d { :term(e, c - d, a_rest) } else { minus(a_rest, b_rest) }
