@@ -13,6 +13,11 @@ pub fn Ordinal.div_rem(self, divisor: Ordinal) -> Division? {
       and is_less(found.remainder.form(), divisor.form())
   }
 
+  claim if result is some(found) {
+    found.quotient.form() == quotient_of(@form(), divisor.form())
+      and found.remainder.form() == minus(@form(), times(divisor.form(), found.quotient.form()))
+  }
+
   if divisor.is_zero() { return none }
   quotient = @quotient(divisor)
   covered = divisor.mul(quotient)

@@ -29,6 +29,12 @@ pub spec fn finite(n: Int) -> Form {
   if n > 0 { :term(:zero, n, :zero) } else { :zero }
 }
 
+pub spec fn one() -> Form { finite(1) }
+
+pub spec fn omega_to(exponent: Form) -> Form { :term(exponent, 1, :zero) }
+
+pub spec fn omega() -> Form { omega_to(one()) }
+
 pub proof fn order_is_total(a: Form, b: Form) {
   claim a == b or is_less(a, b) or is_less(b, a)
   claim not (is_less(a, b) and is_less(b, a))

@@ -1,6 +1,6 @@
 // Ordinal multiplication, and its laws.
 
-import ./forms { Form, is_less, is_normal, order_is_total, order_is_transitive }
+import ./forms { Form, is_less, is_normal, one, order_is_total }
 import ./sums { minus, plus }
 
 // An infinite term of b sees only a's first exponent, and a finite one scales a's first term.
@@ -19,6 +19,13 @@ pub proof fn times_is_normal(a: Form, b: Form) {
     sums.plus_is_normal(e, f)
     if b_rest is :term(next, _, _) { sums.plus_keeps_order(e, next, f) }
   }
+}
+
+pub proof fn one_changes_nothing(a: Form) {
+  require is_normal(a)
+  claim times(one(), a) == a and times(a, one()) == a
+
+  if a is :term(_, _, rest) { one_changes_nothing(rest) }
 }
 
 pub proof fn times_distributes(a: Form, b: Form, c: Form) {

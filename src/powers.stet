@@ -1,0 +1,72 @@
+// Powers.
+
+part of ordinals
+
+// A power would have more than `max_size` terms, or a coefficient of more than that many bits.
+pub data TooLarge { max_size: Size }
+
+TooLarge is Shown {
+  fn text(self) -> Text {
+    "the power needs more terms or bits than max_size, which is {@max_size}"
+  }
+}
+
+// Returns this ordinal to a power. So 2^w is w, and 0^0 is 1.
+//
+// A short exponent can ask for a huge answer: where it ends in n, a base of 2 needs n + 1 bits, and
+// w + 1 needs n + 1 terms. If that's more than `max_size`, it fails before doing any work. (To
+// count bits, it rounds the base down to a power of 2.) The default only refuses what no list could
+// hold, so lower it if the exponent comes from outside.
+pub fn Ordinal.pow(self, exponent: Ordinal, max_size: Size = Size.max_items()) -> Ordinal
+    fails TooLarge {
+  claim if succeeds { result.form() == raised(@form(), exponent.form()) }
+
+  if exponent.is_zero() { return Ordinal.one() }
+  if @is_zero() or @compare(Ordinal.one()) == 0 { return self }
+
+  // If the exponent is w*q + n, the power is (self^w)^q * self^n.
+  Division { quotient, remainder } = exponent.div_rem(Ordinal.omega()) else never
+  count = remainder.to_nat() else never
+  growth = count.mul(Nat.from_u64(u64(@growth_per_factor())))
+  if growth.compare(Nat.from_u64(u64(max_size))) >= 0 { fail TooLarge { max_size } }
+  Ordinal.omega_to(@limit_exponent().mul(quotient)).mul(@repeat(count))
+}
+
+// How many more bits or terms a power of this ordinal has for each further factor.
+fn Ordinal.growth_per_factor(self) -> Size {
+  require not @is_zero()
+
+  if @is_finite() { return @terms()[0].coefficient.bit_length() - 1 }
+  is_successor = @terms()[@terms().size - 1].exponent.is_zero()
+  if is_successor { @terms().size - 1 } else { 0 }
+}
+
+fn Ordinal.limit_exponent(self) -> Ordinal {
+  claim result.form() == powers.limit_exponent(@form())
+
+  if @is_finite() { Ordinal.one() } else { @terms()[0].exponent.mul(Ordinal.omega()) }
+}
+
+// Multiplies `count` copies of this ordinal, by squaring.
+fn Ordinal.repeat(self, count: Nat) -> Ordinal {
+  claim result.form() == repeated(@form(), count.value())
+
+  var product = Ordinal.one(), square = self, left = count
+  proof powers.repeated_is_normal(@form(), count.value())
+  proof products.one_changes_nothing(repeated(@form(), count.value()))
+  while not left.is_zero() {
+    invariant times(product.form(), repeated(square.form(), left.value()))
+      == repeated(@form(), count.value())
+    decreases left.value()
+
+    proof powers.halving(product.form(), square.form(), left.value())
+    if left.is_odd() { product = product.mul(square) }
+    left = left.shr(1)
+
+    // The square after the last would be twice the size of the answer.
+    if not left.is_zero() { square = square.mul(square) }
+  }
+
+  proof products.one_changes_nothing(product.form())
+  product
+}

@@ -1,0 +1,41 @@
+import ordinals { Ordinal, TooLarge, parse }
+import ./samples { Sample }
+
+test "worked powers" {
+  (base, exponent, power) = each(
+    ("0", "0", "1"),
+    ("0", "w", "0"),
+    ("1", "w + 99999999999999999999", "1"),
+    ("2", "100", "1267650600228229401496703205376"),
+    ("2", "w", "w"),
+    ("2", "w + 3", "w*8"),
+    ("2", "w^2", "w^w"),
+    ("3", "w^w + w*2 + 2", "w^(w^w + 2)*9"),
+    ("w", "w + 1", "w^(w + 1)"),
+    ("w*2", "2", "w^2*2"),
+    ("w + 1", "3", "w^3 + w^2 + w + 1"),
+    ("w + 1", "w", "w^w"),
+    ("w^w + 2", "w + 1", "w^(w^2 + w) + w^(w^2)*2"),
+    ("w^2 + w", "100000000000000000000", "w^200000000000000000000 + w^199999999999999999999"),
+  )
+
+  expect parse(base).pow(parse(exponent)) == parse(power)
+}
+
+test "a power that nothing could hold is refused" {
+  expect parse(each("2", "w + 1"))
+    .pow(parse(each("", "w + ") + "18446744073709551616")) fails TooLarge { .. }
+}
+
+test "max_size counts a power's terms or bits" {
+  base = parse(each("2", "w + 1"))
+  expect base.pow(parse("9"), max_size: 10) succeeds
+  expect base.pow(parse("10"), max_size: 10) fails TooLarge { max_size: 10 }
+  expect parse("w^2 + w + 1").pow(parse("4"), max_size: 9).terms().size == 9
+  expect parse("w^2 + w + 1").pow(parse("4"), max_size: 8) fails _
+}
+
+test "a power of a power multiplies the exponents" (a: Sample, b: Sample, c: Sample) {
+  expect a.ordinal().pow(b.ordinal()).pow(c.ordinal())
+    == a.ordinal().pow(b.ordinal().mul(c.ordinal()))
+}
