@@ -3,6 +3,7 @@
 
 import ./ordinals { Ordinal }
 import ./theory/forms
+import ./theory/powers
 import ./theory/products
 import ./theory/sums
 
@@ -73,6 +74,20 @@ pub fn division_rebuilds_the_dividend(dividend: Ordinal, divisor: Ordinal) -> Bo
   found = dividend.div_rem(divisor) else return divisor.is_zero()
   are_equal(divisor.mul(found.quotient).add(found.remainder), dividend)
     and found.remainder.is_less_than(divisor)
+}
+
+pub fn first_powers(a: Ordinal) -> Bool {
+  claim if succeeds { result }
+
+  proof powers.first_power(a.form())
+  are_equal(a.pow(Ordinal.zero()), Ordinal.one()) and are_equal(a.pow(Ordinal.one()), a)
+}
+
+pub fn exponents_add(a: Ordinal, b: Ordinal, c: Ordinal) -> Bool {
+  claim if succeeds { result }
+
+  proof powers.exponents_add(a.form(), b.form(), c.form())
+  are_equal(a.pow(b.add(c)), a.pow(b).mul(a.pow(c)))
 }
 
 fn are_equal(a: Ordinal, b: Ordinal) -> Bool {

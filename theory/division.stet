@@ -1,6 +1,6 @@
 // Ordinal division, and why it undoes multiplication.
 
-import ./forms { Form, finite, is_less, is_normal, order_is_total, order_is_transitive }
+import ./forms { Form, finite, is_less, is_normal, one, order_is_total, order_is_transitive }
 import ./products { times }
 import ./sums { minus, plus }
 
@@ -60,4 +60,48 @@ proof fn finite_quotient_fits(e: Form, c: Int, a_rest: Form, d: Int, b_rest: For
       order_is_transitive(g, next, e)
     }
   }
+}
+
+// No other quotient and remainder rebuild the same dividend.
+pub proof fn quotient_is_unique(b: Form, q: Form, r: Form) {
+  spec a = plus(times(b, q), r)
+
+  require is_normal(b), is_normal(q), is_normal(r), is_less(r, b)
+
+  claim quotient_of(a, b) == q and minus(a, times(b, q)) == r
+
+  products.times_is_normal(b, q)
+  sums.plus_is_normal(times(b, q), r)
+  found = quotient_of(a, b)
+  left = minus(a, times(b, found))
+  quotient_is_normal(a, b)
+  quotient_fits(a, b)
+  products.times_is_normal(b, found)
+  sums.plus_undoes_minus(a, times(b, found))
+  order_is_total(q, found)
+  if is_less(q, found) { quotient_outweighs_remainder(b, q, r, found, left) }
+  if is_less(found, q) { quotient_outweighs_remainder(b, found, left, q, r) }
+  sums.plus_keeps_order(times(b, q), r, left)
+}
+
+// If high is low + gap, then b*high is b*low + b*gap, and b*gap is more than any remainder.
+proof fn quotient_outweighs_remainder(b: Form, low: Form, r: Form, high: Form, s: Form) {
+  require is_normal(b), is_normal(low), is_normal(r), is_normal(high), is_normal(s)
+  require is_less(r, b), is_less(low, high)
+  claim is_less(plus(times(b, low), r), plus(times(b, high), s))
+
+  gap = minus(high, low)
+  order_is_total(low, high)
+  sums.plus_undoes_minus(high, low)
+  products.times_is_normal(b, low)
+  products.times_is_normal(b, gap)
+  products.one_changes_nothing(b)
+  if gap != one() { products.times_keeps_order(b, one(), gap) }
+  order_is_transitive(r, b, times(b, gap))
+  sums.plus_keeps_order(times(b, gap), :zero, s)
+  order_is_transitive(r, times(b, gap), plus(times(b, gap), s))
+  products.times_distributes(b, low, gap)
+  sums.plus_is_associative(times(b, low), times(b, gap), s)
+  sums.plus_is_normal(times(b, gap), s)
+  sums.plus_keeps_order(times(b, low), r, plus(times(b, gap), s))
 }

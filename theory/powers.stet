@@ -14,10 +14,16 @@ pub spec fn repeated(a: Form, n: Int) -> Form {
 pub spec fn raised(a: Form, b: Form) -> Form {
   if b == :zero { return one() }
   if a == :zero or a == one() { return a }
-  q = quotient_of(b, omega())
-  n = if minus(b, times(omega(), q)) is :term(_, c, _) { c } else { 0 }
-  times(omega_to(times(limit_exponent(a), q)), repeated(a, n))
+  times(limit_power(a, omegas(b)), repeated(a, units(b)))
 }
+
+spec fn omegas(b: Form) -> Form { quotient_of(b, omega()) }
+
+spec fn units(b: Form) -> Int {
+  if minus(b, times(omega(), omegas(b))) is :term(_, n, _) { n } else { 0 }
+}
+
+spec fn limit_power(a: Form, q: Form) -> Form { omega_to(times(limit_exponent(a), q)) }
 
 // For an a above 1, a^w is w to this power.
 pub spec fn limit_exponent(a: Form) -> Form {
@@ -55,4 +61,158 @@ pub proof fn halving(product: Form, a: Form, n: Int) {
   repeated_square(a, n / 2)
   repeated_is_normal(a, n - 1)
   times_is_associative(product, a, repeated(a, n - 1))
+}
+
+pub proof fn exponents_add(a: Form, b: Form, c: Form) {
+  require is_normal(a), is_normal(b), is_normal(c)
+  claim raised(a, plus(b, c)) == times(raised(a, b), raised(a, c))
+
+  if is_less(one(), a) {
+    raised_in_parts(a, b)
+    raised_in_parts(a, c)
+    sums.plus_is_normal(b, c)
+    raised_in_parts(a, plus(b, c))
+    parts_rebuild(b)
+    parts_rebuild(c)
+    parts_of_sum(omegas(b), units(b), omegas(c), units(c))
+    product_of_parts(a, omegas(b), units(b), omegas(c), units(c))
+  } else {
+    prove a == :zero or a == one()
+  }
+}
+
+pub proof fn first_power(a: Form) {
+  require is_normal(a)
+  claim raised(a, one()) == a
+
+  one_changes_nothing(a)
+  prove omegas(one()) == :zero and units(one()) == 1
+  prove repeated(a, 1) == a
+}
+
+proof fn raised_in_parts(a: Form, b: Form) {
+  require is_less(one(), a)
+  claim raised(a, b) == times(limit_power(a, omegas(b)), repeated(a, units(b)))
+}
+
+// w*q + n
+spec fn from_parts(q: Form, n: Int) -> Form { plus(times(omega(), q), finite(n)) }
+
+proof fn parts_rebuild(b: Form) {
+  require is_normal(b)
+  claim is_normal(omegas(b)) and units(b) >= 0 and from_parts(omegas(b), units(b)) == b
+
+  division.quotient_is_normal(b, omega())
+  division.quotient_fits(b, omega())
+  times_is_normal(omega(), omegas(b))
+  sums.plus_undoes_minus(b, times(omega(), omegas(b)))
+  below_omega_is_finite(minus(b, times(omega(), omegas(b))))
+}
+
+proof fn below_omega_is_finite(a: Form) {
+  require is_normal(a), is_less(a, omega())
+  claim a == :zero or (a is :term(_, n, _) and a == finite(n))
+
+  if a is :term(e, _, _) { prove not is_less(e, one()) or e == :zero }
+}
+
+// The first number's units are absorbed, unless the second is finite.
+proof fn parts_of_sum(p: Form, m: Int, q: Form, n: Int) {
+  spec sum = plus(from_parts(p, m), from_parts(q, n))
+  spec count = if q == :zero { m + n } else { n }
+
+  require is_normal(p), is_normal(q), m >= 0, n >= 0
+
+  claim omegas(sum) == plus(p, q) and units(sum) == count
+
+  sums.plus_is_associative(times(omega(), p), finite(m), from_parts(q, n))
+  prove plus(finite(m), from_parts(q, n)) == from_parts(q, count)
+  sums.plus_is_associative(times(omega(), p), times(omega(), q), finite(count))
+  products.times_distributes(omega(), p, q)
+  prove sum == from_parts(plus(p, q), count)
+  sums.plus_is_normal(p, q)
+  division.quotient_is_unique(omega(), plus(p, q), finite(count))
+}
+
+// The powers absorb one another just as their exponents do.
+proof fn product_of_parts(a: Form, p: Form, m: Int, q: Form, n: Int) {
+  spec count = if q == :zero { m + n } else { n }
+
+  require is_normal(a), is_less(one(), a), is_normal(p), is_normal(q), m >= 0, n >= 0
+
+  claim times(times(limit_power(a, p), repeated(a, m)), times(limit_power(a, q), repeated(a, n)))
+    == times(limit_power(a, plus(p, q)), repeated(a, count))
+
+  limit_power_is_normal(a, p)
+  limit_power_is_normal(a, q)
+  repeated_is_normal(a, m)
+  repeated_is_normal(a, n)
+  repeated_is_normal(a, count)
+  second = times(limit_power(a, q), repeated(a, n))
+  times_is_normal(limit_power(a, q), repeated(a, n))
+  times_is_associative(limit_power(a, p), repeated(a, m), second)
+  prove times(repeated(a, m), second) == times(limit_power(a, q), repeated(a, count)) by {
+    if q == :zero {
+      one_changes_nothing(repeated(a, n))
+      one_changes_nothing(repeated(a, count))
+      repeated_adds(a, m, n)
+    } else {
+      limit_power_absorbs(a, m, q)
+      times_is_associative(repeated(a, m), limit_power(a, q), repeated(a, n))
+    }
+  }
+
+  times_is_associative(limit_power(a, p), limit_power(a, q), repeated(a, count))
+  products.times_distributes(limit_exponent(a), p, q)
+  prove times(limit_power(a, p), limit_power(a, q)) == limit_power(a, plus(p, q))
+}
+
+proof fn limit_power_is_normal(a: Form, q: Form) {
+  require is_normal(a), is_normal(q)
+  claim is_normal(limit_exponent(a)) and is_normal(limit_power(a, q))
+
+  if a is :term(e, _, _) { times_is_normal(e, omega()) }
+  times_is_normal(limit_exponent(a), q)
+}
+
+proof fn repeated_adds(a: Form, m: Int, n: Int) {
+  require is_normal(a), m >= 0, n >= 0
+  claim times(repeated(a, m), repeated(a, n)) == repeated(a, m + n)
+
+  repeated_is_normal(a, n)
+  one_changes_nothing(repeated(a, n))
+  if m > 0 {
+    repeated_adds(a, m - 1, n)
+    repeated_is_normal(a, m - 1)
+    times_is_associative(a, repeated(a, m - 1), repeated(a, n))
+  }
+}
+
+proof fn limit_power_absorbs(a: Form, n: Int, q: Form) {
+  require is_normal(a), is_normal(q), a != :zero, q != :zero
+  claim times(repeated(a, n), limit_power(a, q)) == limit_power(a, q)
+
+  limit_power_is_normal(a, q)
+  one_changes_nothing(limit_power(a, q))
+  if n > 0 {
+    limit_power_absorbs(a, n - 1, q)
+    repeated_is_normal(a, n - 1)
+    times_is_associative(a, repeated(a, n - 1), limit_power(a, q))
+    if a is :term(e, _, _) { multiples_absorb(e, q) }
+  }
+}
+
+// e + e*w*q is e*w*q, since 1 + w*q is w*q.
+proof fn multiples_absorb(e: Form, q: Form) {
+  spec multiple = times(times(e, omega()), q)
+
+  require is_normal(e), is_normal(q), q != :zero
+
+  claim plus(e, multiple) == multiple
+
+  times_is_associative(e, omega(), q)
+  times_is_normal(omega(), q)
+  one_changes_nothing(e)
+  products.times_distributes(e, one(), times(omega(), q))
+  prove plus(one(), times(omega(), q)) == times(omega(), q)
 }
