@@ -3,6 +3,7 @@
 
 import ./ordinals { Ordinal }
 import ./theory/forms
+import ./theory/natural
 import ./theory/powers
 import ./theory/products
 import ./theory/sums
@@ -88,6 +89,24 @@ pub fn exponents_add(a: Ordinal, b: Ordinal, c: Ordinal) -> Bool {
 
   proof powers.exponents_add(a.form(), b.form(), c.form())
   are_equal(a.pow(b.add(c)), a.pow(b).mul(a.pow(c)))
+}
+
+pub fn natural_sum_ignores_order(a: Ordinal, b: Ordinal, c: Ordinal) -> Bool {
+  claim result
+
+  proof natural.merged_is_commutative(a.form(), b.form())
+  proof natural.merged_is_associative(a.form(), b.form(), c.form())
+  are_equal(a.natural_sum(b), b.natural_sum(a))
+    and are_equal(a.natural_sum(b).natural_sum(c), a.natural_sum(b.natural_sum(c)))
+}
+
+// Progress in one part is never lost, however large the other is.
+pub fn natural_sum_keeps_order(a: Ordinal, b: Ordinal, c: Ordinal) -> Bool {
+  claim result
+
+  if not b.is_less_than(c) { return true }
+  proof natural.merged_keeps_order(a.form(), b.form(), c.form())
+  a.natural_sum(b).is_less_than(a.natural_sum(c))
 }
 
 fn are_equal(a: Ordinal, b: Ordinal) -> Bool {

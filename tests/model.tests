@@ -38,6 +38,12 @@ pub fn Plain.mul(self, other: Plain) -> Plain {
   product
 }
 
+// The sum of w^p for each p, largest first.
+pub fn of_powers(take powers: List<Plain>) -> Plain {
+  powers.sort_with((a, b) => b.is_less(a))
+  Plain { powers }
+}
+
 pub fn plain(ordinal: Ordinal) -> Plain {
   var powers = List<Plain>()
   for term in ordinal.terms() {

@@ -1,5 +1,5 @@
 import ordinals { Ordinal, parse }
-import ./model { plain }
+import ./model { of_powers, plain }
 import ./samples { Sample, small_world }
 
 test "addition absorbs smaller terms on its left" {
@@ -21,9 +21,15 @@ test "subtraction takes from the beginning" {
   expect parse("w").checked_sub(parse("w + 1")) is none
 }
 
+test "the natural sum absorbs nothing" {
+  expect parse("1").natural_sum(parse("w")) == parse("w + 1")
+  expect parse("w^2 + 7").natural_sum(parse("w^w + w + 1")) == parse("w^w + w^2 + w + 8")
+}
+
 fn check_against_model(a: Ordinal, b: Ordinal) {
   expect a.is_less_than(b) == plain(a).is_less(plain(b))
   expect plain(a.add(b)) == plain(a).add(plain(b))
+  expect plain(a.natural_sum(b)) == of_powers(plain(a).powers + plain(b).powers)
   expect a.add(b).checked_sub(a) == b
 }
 
