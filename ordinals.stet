@@ -8,14 +8,22 @@ pub module
 // This has each `never` proved unreachable, so that no answer rests on a test made at run time.
 must only panic explicitly
 
-part src/terms, src/notation, src/sums, src/products, src/division, src/powers, src/natural
+part src/terms
+part src/notation
+part src/sums
+part src/products
+part src/division
+part src/powers
+part src/natural
+part src/measures
 
 import big { Nat }
 import scan
 import system
 import ./theory/division { quotient_of }
 import ./theory/forms { is_less, is_normal }
-import ./theory/natural { coefficient_of, merged }
+import ./theory/measures { bag_form, tuple_form }
+import ./theory/natural { merged }
 import ./theory/powers { raised, repeated }
 import ./theory/products { times }
 import ./theory/sums { minus, plus }

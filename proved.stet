@@ -1,8 +1,9 @@
 // The laws that the package's users rely on, each about the functions that they call. This file is
 // only here for its proofs. A law that builds ordinals is a function that's proved to return true.
 
-import ./ordinals { Ordinal }
+import ./ordinals { Ordinal, forms_of, from_bag, from_tuple }
 import ./theory/forms
+import ./theory/measures
 import ./theory/natural
 import ./theory/powers
 import ./theory/products
@@ -107,6 +108,40 @@ pub fn natural_sum_keeps_order(a: Ordinal, b: Ordinal, c: Ordinal) -> Bool {
   if not b.is_less_than(c) { return true }
   proof natural.merged_keeps_order(a.form(), b.form(), c.form())
   a.natural_sum(b).is_less_than(a.natural_sum(c))
+}
+
+// Of two tuples of one length, the one that's smaller at their first difference gets the smaller
+// ordinal.
+pub fn tuples_keep_order(a: [Int], b: [Int], at: Size) -> Bool {
+  require a.size == b.size, at < a.size, a[..at] == b[..at], 0 <= a[at] < b[at]
+  claim if succeeds { result }
+
+  proof measures.first_difference_decides(a, b, at)
+  from_tuple(a).is_less_than(from_tuple(b))
+}
+
+// Two bags get the same ordinal exactly when they have the same items, in any order.
+pub fn bags_ignore_only_order(a: [Ordinal], b: [Ordinal]) -> Bool {
+  claim result == is_permutation(forms_of(a), forms_of(b))
+
+  proof measures.bag_ignores_order(forms_of(a), forms_of(b))
+  are_equal(from_bag(a), from_bag(b))
+}
+
+pub fn replacing_an_item_lowers_a_bag(
+  others: [Ordinal],
+  item: Ordinal,
+  smaller: [Ordinal],
+) -> Bool {
+  proved require every other in smaller { forms.is_less(other.form(), item.form()) }
+  claim result
+
+  proof measures.replacing_lowers(forms_of(others), item.form(), forms_of(smaller), [])
+  after = others + smaller
+  before = others + [item]
+  prove forms_of(after) == forms_of(others) + forms_of(smaller)
+  prove forms_of(before) == forms_of(others) + [item.form()]
+  from_bag(after).is_less_than(from_bag(before))
 }
 
 fn are_equal(a: Ordinal, b: Ordinal) -> Bool {

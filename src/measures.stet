@@ -1,0 +1,53 @@
+// Turns a process's state into an ordinal that falls when the state does.
+
+part of ordinals
+
+// A negative number could keep falling forever, so it has no ordinal.
+pub data NegativePart { index: Size, value: Int }
+
+NegativePart is Shown {
+  fn text(self) -> Text {
+    "the tuple's part at index {@index} is {@value}, which is negative"
+  }
+}
+
+// Returns w^2*a + w*b + c for (a, b, c), and likewise for any length. Tuples of one length compare
+// by their first difference, so when one part falls, the later ones may grow by any amount.
+pub fn from_tuple(parts: [Int]) -> Ordinal fails NegativePart {
+  claim fails == parts.any(value => value < 0)
+  claim if succeeds { result.form() == tuple_form(parts) }
+
+  var terms = List<Term>()
+  for index, value in parts {
+    invariant tuple_form(parts) == followed_by(terms, tuple_form(parts[index..]))
+
+    if value < 0 { fail NegativePart { index, value } }
+    prove parts[index..][1..] == parts[index + 1..]
+    if value == 0 { continue }
+    exponent = Ordinal.from_int(parts.size - 1 - index)
+    term = Term { exponent, coefficient: Nat.from_u64(u64(value)) }
+    proof pushing(terms, term, tuple_form(parts[index + 1..]))
+    terms.push(term)
+  }
+
+  proof joining(terms, [])
+  of_terms(terms)
+}
+
+// Returns the natural sum of w^item for each item. Their order doesn't matter, and it falls when an
+// item is removed, or is replaced by any number of smaller ones.
+pub fn from_bag(items: [Ordinal]) -> Ordinal {
+  claim result.form() == bag_form(forms_of(items))
+  decreases items.size
+
+  if items.is_empty() { return Ordinal.zero() }
+  if items.size == 1 { return Ordinal.omega_to(items[0]) }
+
+  // Merging halves takes n log n steps, where adding one item at a time would take n^2.
+  middle = items.size / 2
+  prove forms_of(items) == forms_of(items[..middle]) + forms_of(items[middle..])
+  proof measures.bags_merge(forms_of(items[..middle]), forms_of(items[middle..]))
+  from_bag(items[..middle]).natural_sum(from_bag(items[middle..]))
+}
+
+pub spec fn forms_of(items: [Ordinal]) -> [Form] { items.map(item => item.form()) }

@@ -1,0 +1,80 @@
+// The ordinals of tuples and bags, and why they keep those values' own orders.
+
+import ./forms { Form, finite, is_below_power, is_less, is_normal, omega_to, order_is_total }
+import ./natural { coefficient_of, merged }
+
+// (a, b, c) is w^2*a + w*b + c.
+pub spec fn tuple_form(parts: [Int]) -> Form {
+  claim is_normal(result) and is_below_power(result, finite(parts.size))
+
+  if parts.size == 0 { return :zero }
+  rest = tuple_form(parts[1..])
+  if parts[0] > 0 { :term(finite(parts.size - 1), parts[0], rest) } else { rest }
+}
+
+pub proof fn first_difference_decides(a: [Int], b: [Int], at: Int) {
+  require a.size == b.size, 0 <= at < a.size, a[..at] == b[..at], 0 <= a[at] < b[at]
+  claim is_less(tuple_form(a), tuple_form(b))
+
+  if at > 0 {
+    prove a[0] == a[..at][0] and b[0] == b[..at][0]
+    prove a[1..][..at - 1] == a[..at][1..] and b[1..][..at - 1] == b[..at][1..]
+    first_difference_decides(a[1..], b[1..], at - 1)
+  }
+}
+
+// The natural sum of w^item for each item.
+pub spec fn bag_form(items: [Form]) -> Form {
+  if items.size == 0 { :zero } else { merged(omega_to(items[0]), bag_form(items[1..])) }
+}
+
+pub proof fn bag_counts(items: [Form]) {
+  require every item in items { is_normal(item) }
+  claim is_normal(bag_form(items))
+  claim every item: Form {
+    coefficient_of(bag_form(items), item) == items.count_of(item)
+  }
+
+  if items.size > 0 {
+    bag_counts(items[1..])
+    natural.merging(omega_to(items[0]), bag_form(items[1..]))
+  }
+}
+
+pub proof fn bags_merge(a: [Form], b: [Form]) {
+  require every item in a + b { is_normal(item) }
+  claim bag_form(a + b) == merged(bag_form(a), bag_form(b))
+
+  bag_counts(a)
+  bag_counts(b)
+  bag_counts(a + b)
+  natural.merging(bag_form(a), bag_form(b))
+  natural.coefficients_decide(bag_form(a + b), merged(bag_form(a), bag_form(b)))
+}
+
+pub proof fn bag_ignores_order(a: [Form], b: [Form]) {
+  require every item in a + b { is_normal(item) }
+  claim (bag_form(a) == bag_form(b)) == is_permutation(a, b)
+
+  bag_counts(a)
+  bag_counts(b)
+  if is_permutation(a, b) { natural.coefficients_decide(bag_form(a), bag_form(b)) }
+}
+
+// Replacing an item by any number of smaller ones lowers a bag.
+pub proof fn replacing_lowers(front: [Form], item: Form, smaller: [Form], back: [Form]) {
+  require is_normal(item), every other in front + smaller + back { is_normal(other) }
+  require every other in smaller { is_less(other, item) }
+  claim is_less(bag_form(front + smaller + back), bag_form(front + [item] + back))
+
+  bag_counts(front + smaller + back)
+  bag_counts(front + [item] + back)
+  prove smaller.count_of(item) == 0
+  prove every higher: Form {
+    if is_less(item, higher) { smaller.count_of(higher) == 0 }
+  } by {
+    order_is_total(item, higher)
+  }
+
+  natural.fewer_is_smaller(bag_form(front + smaller + back), bag_form(front + [item] + back), item)
+}
