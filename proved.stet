@@ -1,7 +1,7 @@
 // The laws that the package's users rely on, each about the functions that they call. This file is
 // only here for its proofs. A law that builds ordinals is a function that's proved to return true.
 
-import ./ordinals { Ordinal, forms_of, from_bag, from_tuple }
+import ./ordinals { Ordinal, Tree, forms_of, from_bag, from_tree, from_tuple }
 import ./theory/forms
 import ./theory/measures
 import ./theory/natural
@@ -142,6 +142,14 @@ pub fn replacing_an_item_lowers_a_bag(
   prove forms_of(after) == forms_of(others) + forms_of(smaller)
   prove forms_of(before) == forms_of(others) + [item.form()]
   from_bag(after).is_less_than(from_bag(before))
+}
+
+pub fn pruning_lowers_a_tree(after: Tree, before: Tree) -> Bool {
+  proved require ordinals.is_pruned(after, before)
+  claim result
+
+  proof ordinals.pruning_lowers(after, before)
+  from_tree(after).is_less_than(from_tree(before))
 }
 
 fn are_equal(a: Ordinal, b: Ordinal) -> Bool {

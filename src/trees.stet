@@ -1,0 +1,70 @@
+// Turns the shape of a tree into an ordinal.
+
+part of ordinals
+
+pub data Tree { children: List<Tree> = [] }
+
+// Returns the bag of the children's ordinals, so a leaf is 0. It falls when any subtree is removed,
+// even if the branch that lost it is then copied any number of times, as in the hydra game.
+//
+// A tree of your own needn't be converted: call `from_bag` on its children's ordinals.
+pub fn from_tree(tree: Tree) -> Ordinal {
+  claim result.form() == tree_form(tree)
+
+  var measured = List<Ordinal>()
+  for at, child in tree.children {
+    invariant forms_of(measured) == tree.children[..at].map(each_child => tree_form(each_child))
+
+    measured.push(from_tree(child))
+  }
+
+  from_bag(measured)
+}
+
+pub spec fn tree_form(tree: Tree) -> Form { bag_form(tree.children.map(child => tree_form(child))) }
+
+// Whether one child of `before` was replaced by any number of pruned versions of itself. With none,
+// the child is just removed.
+pub spec fn is_pruned(after: Tree, before: Tree) -> Bool {
+  any at in 0..before.children.size { is_pruned_at(after, before, at) }
+}
+
+spec fn is_pruned_at(after: Tree, before: Tree, at: Int) -> Bool {
+  end = at + 1 + after.children.size - before.children.size
+  0 <= at < before.children.size
+    and at <= end
+    and after.children[..at] == before.children[..at]
+    and after.children[end..] == before.children[at + 1..]
+    and every child in after.children[at..end] { is_pruned(child, before.children[at]) }
+}
+
+proof fn tree_is_normal(tree: Tree) {
+  claim is_normal(tree_form(tree))
+
+  prove every child in tree.children { is_normal(tree_form(child)) } by { tree_is_normal(child) }
+
+  measures.bag_counts(tree.children.map(child => tree_form(child)))
+}
+
+pub proof fn pruning_lowers(after: Tree, before: Tree) {
+  require is_pruned(after, before)
+  claim is_less(tree_form(after), tree_form(before))
+
+  new = after.children.map(child => tree_form(child))
+  was = before.children.map(child => tree_form(child))
+  prove every child in after.children { is_normal(tree_form(child)) } by { tree_is_normal(child) }
+  prove every at in 0..was.size {
+    if is_pruned_at(after, before, at) { is_less(bag_form(new), bag_form(was)) }
+  } by {
+    end = at + 1 + new.size - was.size
+    tree_is_normal(before.children[at])
+    prove every child in after.children[at..end] { is_less(tree_form(child), was[at]) } by {
+      pruning_lowers(child, before.children[at])
+    }
+
+    prove new[..at] == was[..at] and new[end..] == was[at + 1..]
+    measures.replacing_lowers(new[..at], was[at], new[at..end], new[end..])
+    prove new == new[..at] + new[at..end] + new[end..]
+    prove was == new[..at] + [was[at]] + new[end..]
+  }
+}
