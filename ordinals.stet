@@ -8,7 +8,7 @@ pub module
 // This has each `never` proved unreachable, so that no answer rests on a test made at run time.
 must only panic explicitly
 
-part src/terms, src/trees
+part src/terms, src/trees, src/descent
 part src/notation
 part src/sums
 part src/products

@@ -1,7 +1,7 @@
 // The laws that the package's users rely on, each about the functions that they call. This file is
 // only here for its proofs. A law that builds ordinals is a function that's proved to return true.
 
-import ./ordinals { Ordinal, Tree, forms_of, from_bag, from_tree, from_tuple }
+import ./ordinals { Ordinal, Tree, check_descent, forms_of, from_bag, from_tree, from_tuple }
 import ./theory/forms
 import ./theory/measures
 import ./theory/natural
@@ -150,6 +150,26 @@ pub fn pruning_lowers_a_tree(after: Tree, before: Tree) -> Bool {
 
   proof ordinals.pruning_lowers(after, before)
   from_tree(after).is_less_than(from_tree(before))
+}
+
+// A process that comes back to an earlier state never passes the check.
+pub fn a_cycle_is_caught(run: [Ordinal], first: Size, again: Size) -> Bool {
+  require first < again < run.size
+  claim result
+
+  check_descent(run) catch _ { return true }
+  proof later_is_less(run, first, again)
+  not are_equal(run[first], run[again])
+}
+
+proof fn later_is_less(run: [Ordinal], earlier: Int, later: Int) {
+  require ordinals.descends(run, run.size), 0 <= earlier < later < run.size
+  claim forms.is_less(run[later].form(), run[earlier].form())
+
+  if earlier < later - 1 {
+    later_is_less(run, earlier, later - 1)
+    forms.order_is_transitive(run[later].form(), run[later - 1].form(), run[earlier].form())
+  }
 }
 
 fn are_equal(a: Ordinal, b: Ordinal) -> Bool {
