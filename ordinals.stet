@@ -93,6 +93,14 @@ pub fn Ordinal.is_finite(self) -> Bool {
   first.exponent.is_zero()
 }
 
+// Returns true for an ordinal such as w or w^2 + w, which isn't 0 and has none just before it.
+pub fn Ordinal.is_limit(self) -> Bool {
+  claim result == forms.is_limit(@form())
+
+  proof last_term_decides_limit(@terms())
+  @terms().last() is some(last) and not last.exponent.is_zero()
+}
+
 // Returns the ordinal as a number, or none if it's infinite.
 pub fn Ordinal.to_nat(self) -> Nat? {
   claim (result is not none) == @is_finite()

@@ -22,3 +22,8 @@ test "an ordinal can be a key, however it was made" {
   seen = Set.of([Ordinal.one(), Ordinal.omega_to(Ordinal.zero()), Ordinal.omega()])
   expect seen.size == 2
 }
+
+test "a limit is infinite, and has no finite term" {
+  expect parse(each("w", "w*2", "w^w + w")).is_limit()
+  expect not parse(each("0", "3", "w^w + 1")).is_limit()
+}

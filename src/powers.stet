@@ -37,8 +37,7 @@ fn Ordinal.growth_per_factor(self) -> Size {
   require not @is_zero()
 
   if @is_finite() { return @terms()[0].coefficient.bit_length() - 1 }
-  is_successor = @terms()[@terms().size - 1].exponent.is_zero()
-  if is_successor { @terms().size - 1 } else { 0 }
+  if @is_limit() { 0 } else { @terms().size - 1 }
 }
 
 fn Ordinal.limit_exponent(self) -> Ordinal {
@@ -47,9 +46,15 @@ fn Ordinal.limit_exponent(self) -> Ordinal {
   if @is_finite() { Ordinal.one() } else { @terms()[0].exponent.mul(Ordinal.omega()) }
 }
 
-// Multiplies `count` copies of this ordinal, by squaring.
+// Multiplies `count` copies of this ordinal.
 fn Ordinal.repeat(self, count: Nat) -> Ordinal {
   claim result.form() == repeated(@form(), count.value())
+
+  // A limit's powers stay short, so its count may be far too long to take a bit at a time.
+  if @is_limit() and count.checked_sub(Nat.from_u64(1)) is some(others) {
+    proof powers.repeated_limit(@form(), @terms()[0].exponent.form(), others.value())
+    return Ordinal.omega_to(@terms()[0].exponent.mul(Ordinal.from_nat(others))).mul(self)
+  }
 
   var product = Ordinal.one(), square = self, left = count
   proof powers.repeated_is_normal(@form(), count.value())

@@ -83,6 +83,13 @@ proof fn falling_is_normal(terms: [Term]) {
   if terms.size > 0 { falling_is_normal(terms[1..]) }
 }
 
+proof fn last_term_decides_limit(terms: [Term]) {
+  claim forms.is_limit(form_of(terms))
+    == (terms.last() is some(last) and last.exponent.form() != :zero)
+
+  if terms.size > 0 { last_term_decides_limit(terms[1..]) }
+}
+
 proof fn form_decides_terms(a: [Term], b: [Term]) {
   claim (a == b) == (form_of(a) == form_of(b))
 

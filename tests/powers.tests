@@ -27,6 +27,11 @@ test "a power that nothing could hold is refused" {
     .pow(parse(each("", "w + ") + "18446744073709551616")) fails TooLarge { .. }
 }
 
+test "a limit can be raised to a very long number" {
+  long = parse("1" + "0".repeat(200_000))
+  expect Ordinal.omega().pow(long, max_size: 1) == Ordinal.omega_to(long)
+}
+
 test "max_size counts a power's terms or bits" {
   base = parse(each("2", "w + 1"))
   expect base.pow(parse("9"), max_size: 10) succeeds

@@ -25,6 +25,12 @@ pub spec fn is_normal(a: Form) -> Bool {
   is_normal(e) and c > 0 and is_below_power(rest, e) and is_normal(rest)
 }
 
+// Whether a is neither 0 nor one more than another ordinal.
+pub spec fn is_limit(a: Form) -> Bool {
+  :term(e, _, rest) = a else return false
+  if rest == :zero { e != :zero } else { is_limit(rest) }
+}
+
 pub spec fn finite(n: Int) -> Form {
   if n > 0 { :term(:zero, n, :zero) } else { :zero }
 }

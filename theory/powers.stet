@@ -1,7 +1,7 @@
 // Ordinal powers, and their laws.
 
 import ./division { quotient_of }
-import ./forms { Form, finite, is_less, is_normal, omega, omega_to, one }
+import ./forms { Form, finite, is_less, is_limit, is_normal, omega, omega_to, one }
 import ./products { one_changes_nothing, times, times_is_associative, times_is_normal }
 import ./sums { minus, plus }
 
@@ -61,6 +61,37 @@ pub proof fn halving(product: Form, a: Form, n: Int) {
   repeated_square(a, n / 2)
   repeated_is_normal(a, n - 1)
   times_is_associative(product, a, repeated(a, n - 1))
+}
+
+// Where the last factor is a limit, only the first exponent of the n others matters.
+pub proof fn repeated_limit(a: Form, e: Form, n: Int) {
+  require is_normal(a), is_limit(a), a is :term(first, _, _) and first == e, n >= 0
+  claim repeated(a, n + 1) == times(omega_to(times(e, finite(n))), a)
+
+  repeated_adds(a, n, 1)
+  one_changes_nothing(a)
+  prove repeated(a, 1) == a
+  first_exponent_of_repeated(a, e, n)
+  if repeated(a, n) is :term(g, c, rest) { limit_sees_first_exponent(g, c, rest, a) }
+}
+
+proof fn first_exponent_of_repeated(a: Form, e: Form, n: Int) {
+  require is_normal(a), a is :term(first, _, _) and first == e, n >= 0
+  claim repeated(a, n) is :term(g, _, _) and g == times(e, finite(n))
+
+  if n > 0 {
+    first_exponent_of_repeated(a, e, n - 1)
+    one_changes_nothing(e)
+    products.times_distributes(e, one(), finite(n - 1))
+    prove plus(one(), finite(n - 1)) == finite(n)
+  }
+}
+
+proof fn limit_sees_first_exponent(e: Form, c: Int, rest: Form, limit: Form) {
+  require is_normal(limit), limit == :zero or is_limit(limit)
+  claim times(:term(e, c, rest), limit) == times(omega_to(e), limit)
+
+  if limit is :term(_, _, limit_rest) { limit_sees_first_exponent(e, c, rest, limit_rest) }
 }
 
 pub proof fn exponents_add(a: Form, b: Form, c: Form) {
