@@ -1,0 +1,52 @@
+// Runs each operation on wide, deep and long inputs, and prints how long it took.
+
+import ordinals { Ordinal, Tree, check_descent, from_bag, from_tree, from_tuple, parse }
+
+const width = 200_000
+const height = 10_000
+
+data WrongAnswer { job: Text }
+
+fn timed<E>(job: Str, is_right: fn() -> Bool fails E) {
+  start = Clock.monotonic()
+  if not is_right() { fail WrongAnswer { job } }
+  Console.print("{job}: {(Clock.monotonic() - start).ms()} ms")
+}
+
+fn try_wide() {
+  // Every coefficient is 1, so this is also (w + 1)^(width - 1).
+  wide = from_tuple(List.filled(width, 1))
+  items = List.filled_by(width, n => Ordinal.from_int(n * 7919 % width))
+  timed("bag", () => from_bag(items) == wide)
+  timed("power", () => parse("w + 1").pow(Ordinal.from_int(width - 1)) == wide)
+  timed("written form", () => parse("{wide}") == wide)
+  timed("sum", () => wide.add(wide).checked_sub(wide) == wide)
+  timed("natural sum", () => wide.natural_sum(wide) == from_tuple(List.filled(width, 2)))
+  timed("product and division", () => wide.mul(wide).div_rem(wide)?.quotient == wide)
+  timed("descent", () => {
+    check_descent(List.filled_by(width, n => from_tuple([width - n, n])))
+    true
+  })
+}
+
+fn try_deep() {
+  var chain = Tree {}
+  for _ in 0..height { chain = Tree { children: [chain] } }
+  tower = from_tree(chain)
+  timed("deep comparison", () => tower.is_less_than(Ordinal.omega_to(tower)))
+  timed("deep written form", () => parse("{tower}", max_depth: height) == tower)
+  timed("deep power", () => Ordinal.from_int(2).pow(tower) == Ordinal.omega_to(tower))
+}
+
+fn try_long() {
+  long = parse("1" + "0".repeat(width))
+  timed("long power", () => Ordinal.from_int(10).pow(Ordinal.from_int(width)) == long)
+  timed("long exponent", () => Ordinal.omega().pow(long) == Ordinal.omega_to(long))
+  timed("long written form", () => "{long}".size == width + 1)
+}
+
+fn main() {
+  try_wide()
+  try_deep()
+  try_long()
+}
