@@ -118,7 +118,6 @@ pub fn Ordinal.compare(self, other: Ordinal) -> Int {
   claim result
     == if is_less(@form(), other.form()) { -1 } else if @form() == other.form() { 0 } else { 1 }
 
-  proof forms.order_is_total(@form(), other.form())
   ours = @terms()
   theirs = other.terms()
   for at in 0..min(ours.size, theirs.size) {
@@ -127,7 +126,6 @@ pub fn Ordinal.compare(self, other: Ordinal) -> Int {
 
     proof @split_at(at)
     proof other.split_at(at)
-    proof forms.order_is_total(ours[at].exponent.form(), theirs[at].exponent.form())
     by_exponent = ours[at].exponent.compare(theirs[at].exponent)
     if by_exponent != 0 { return by_exponent }
     by_coefficient = ours[at].coefficient.compare(theirs[at].coefficient)

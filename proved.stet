@@ -139,8 +139,6 @@ pub fn replacing_an_item_lowers_a_bag(
   proof measures.replacing_lowers(forms_of(others), item.form(), forms_of(smaller), [])
   after = others + smaller
   before = others + [item]
-  prove forms_of(after) == forms_of(others) + forms_of(smaller)
-  prove forms_of(before) == forms_of(others) + [item.form()]
   from_bag(after).is_less_than(from_bag(before))
 }
 

@@ -27,6 +27,8 @@ pub fn check_descent(run: [Ordinal]) fails NotDescending {
   var descent = Descent.new(start)
   for at in 1..run.size {
     invariant descent.steps == at - 1 and descent.current.form() == run[at - 1].form()
+
+    // This is why the step that fails is the first.
     invariant descends(run, at)
 
     descent.step_to(run[at])

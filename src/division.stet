@@ -59,7 +59,6 @@ fn Ordinal.finite_quotient(self, at: Size, divisor: Ordinal) -> Ordinal {
   claim result.form() == quotient_of(@tail(at), divisor.form())
 
   proof @split_at(at)
-  proof divisor.split_at(0)
   copies = @terms()[at].coefficient.div_rem(divisor.terms()[0].coefficient) else never
 
   // If the first terms divide exactly, the last copy only fits if its smaller terms do.

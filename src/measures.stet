@@ -22,7 +22,6 @@ pub fn from_tuple(parts: [Int]) -> Ordinal fails NegativePart {
     invariant tuple_form(parts) == followed_by(terms, tuple_form(parts[index..]))
 
     if value < 0 { fail NegativePart { index, value } }
-    prove parts[index..][1..] == parts[index + 1..]
     if value == 0 { continue }
     exponent = Ordinal.from_int(parts.size - 1 - index)
     term = Term { exponent, coefficient: Nat.from_u64(u64(value)) }
@@ -45,7 +44,6 @@ pub fn from_bag(items: [Ordinal]) -> Ordinal {
 
   // Merging halves takes n log n steps, where adding one item at a time would take n^2.
   middle = items.size / 2
-  prove forms_of(items) == forms_of(items[..middle]) + forms_of(items[middle..])
   proof measures.bags_merge(forms_of(items[..middle]), forms_of(items[middle..]))
   from_bag(items[..middle]).natural_sum(from_bag(items[middle..]))
 }

@@ -12,7 +12,6 @@ pub fn Ordinal.natural_sum(self, other: Ordinal) -> Ordinal {
   theirs = other.terms()
   var terms = List<Term>(), i: Size = 0, j: Size = 0
   while i < ours.size and j < theirs.size {
-    invariant i <= ours.size and j <= theirs.size
     invariant merged(@form(), other.form()) == followed_by(terms, merged(@tail(i), other.tail(j)))
     decreases ours.size + theirs.size - i - j
 

@@ -76,6 +76,7 @@ fn Reader.sum(edit self, depth: Size) -> Ordinal fails ParseError {
 
   var terms = List<Term>()
   loop {
+    // This is why the result is in normal form.
     invariant are_falling(terms)
     decreases @input.remaining()
 

@@ -72,6 +72,5 @@ fn Ordinal.repeat(self, count: Nat) -> Ordinal {
     if not left.is_zero() { square = square.mul(square) }
   }
 
-  proof products.one_changes_nothing(product.form())
   product
 }

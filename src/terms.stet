@@ -48,25 +48,18 @@ proof fn Ordinal.split_at(self, at: Int) {
   decreases at
 
   if at > 0 { @split_at(at - 1) }
-  if at < @sum.size { prove @sum.value[at..][1..] == @sum.value[at + 1..] }
 }
 
 proof fn pushing(terms: [Term], term: Term, rest: Form) {
   claim followed_by(terms + [term], rest) == followed_by(terms, term.before(rest))
 
-  if terms.size > 0 {
-    pushing(terms[1..], term, rest)
-    prove (terms + [term])[1..] == terms[1..] + [term]
-  }
+  if terms.size > 0 { pushing(terms[1..], term, rest) }
 }
 
 proof fn joining(front: [Term], back: [Term]) {
   claim form_of(front + back) == followed_by(front, form_of(back))
 
-  if front.size > 0 {
-    joining(front[1..], back)
-    prove (front + back)[1..] == front[1..] + back
-  }
+  if front.size > 0 { joining(front[1..], back) }
 }
 
 // What `is_normal` asks, term by term.
@@ -97,7 +90,6 @@ proof fn form_decides_terms(a: [Term], b: [Term]) {
     form_decides_terms(a[0].exponent.sum.value, b[0].exponent.sum.value)
     a[0].coefficient.equals_by_value(b[0].coefficient)
     form_decides_terms(a[1..], b[1..])
-    prove a == [a[0]] + a[1..] and b == [b[0]] + b[1..]
   }
 }
 

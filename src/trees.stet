@@ -12,12 +12,7 @@ pub fn from_tree(tree: Tree) -> Ordinal {
   claim result.form() == tree_form(tree)
 
   var measured = List<Ordinal>()
-  for at, child in tree.children {
-    invariant forms_of(measured) == tree.children[..at].map(each_child => tree_form(each_child))
-
-    measured.push(from_tree(child))
-  }
-
+  for child in tree.children { measured.push(from_tree(child)) }
   from_bag(measured)
 }
 
@@ -57,14 +52,11 @@ pub proof fn pruning_lowers(after: Tree, before: Tree) {
     if is_pruned_at(after, before, at) { is_less(bag_form(new), bag_form(was)) }
   } by {
     end = at + 1 + new.size - was.size
-    tree_is_normal(before.children[at])
     prove every child in after.children[at..end] { is_less(tree_form(child), was[at]) } by {
       pruning_lowers(child, before.children[at])
     }
 
     prove new[..at] == was[..at] and new[end..] == was[at + 1..]
     measures.replacing_lowers(new[..at], was[at], new[at..end], new[end..])
-    prove new == new[..at] + new[at..end] + new[end..]
-    prove was == new[..at] + [was[at]] + new[end..]
   }
 }

@@ -39,7 +39,6 @@ pub proof fn quotient_fits(a: Form, b: Form) {
     } else if not is_less(e, f) {
       sums.plus_undoes_minus(e, f)
       quotient_fits(a_rest, b)
-      prove times(b, quotient_of(a, b)) == :term(e, c, times(b, quotient_of(a_rest, b)))
     }
   }
 }
@@ -76,7 +75,6 @@ pub proof fn quotient_is_unique(b: Form, q: Form, r: Form) {
   left = minus(a, times(b, found))
   quotient_is_normal(a, b)
   quotient_fits(a, b)
-  products.times_is_normal(b, found)
   sums.plus_undoes_minus(a, times(b, found))
   order_is_total(q, found)
   if is_less(q, found) { quotient_outweighs_remainder(b, q, r, found, left) }
@@ -94,8 +92,6 @@ proof fn quotient_outweighs_remainder(b: Form, low: Form, r: Form, high: Form, s
   order_is_total(low, high)
   sums.plus_undoes_minus(high, low)
   products.times_is_normal(b, low)
-  products.times_is_normal(b, gap)
-  products.one_changes_nothing(b)
   if gap != one() { products.times_keeps_order(b, one(), gap) }
   order_is_transitive(r, b, times(b, gap))
   sums.plus_keeps_order(times(b, gap), :zero, s)

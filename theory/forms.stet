@@ -55,7 +55,6 @@ pub proof fn order_is_transitive(a: Form, b: Form, c: Form) {
   claim if is_less(a, b) and is_less(b, c) { is_less(a, c) }
 
   if a is :term(e, _, a_rest) and b is :term(f, _, b_rest) and c is :term(g, _, c_rest) {
-    order_is_total(e, f)
     order_is_transitive(e, f, g)
     order_is_transitive(a_rest, b_rest, c_rest)
   }

@@ -16,11 +16,7 @@ pub proof fn first_difference_decides(a: [Int], b: [Int], at: Int) {
   require a.size == b.size, 0 <= at < a.size, a[..at] == b[..at], 0 <= a[at] < b[at]
   claim is_less(tuple_form(a), tuple_form(b))
 
-  if at > 0 {
-    prove a[0] == a[..at][0] and b[0] == b[..at][0]
-    prove a[1..][..at - 1] == a[..at][1..] and b[1..][..at - 1] == b[..at][1..]
-    first_difference_decides(a[1..], b[1..], at - 1)
-  }
+  if at > 0 { first_difference_decides(a[1..], b[1..], at - 1) }
 }
 
 // The natural sum of w^item for each item.
@@ -69,7 +65,6 @@ pub proof fn replacing_lowers(front: [Form], item: Form, smaller: [Form], back: 
 
   bag_counts(front + smaller + back)
   bag_counts(front + [item] + back)
-  prove smaller.count_of(item) == 0
   prove every higher: Form {
     if is_less(item, higher) { smaller.count_of(higher) == 0 }
   } by {

@@ -37,11 +37,6 @@ proof fn merged_is_normal(a: Form, b: Form) {
   }
 }
 
-proof fn coefficients_add(a: Form, b: Form, exponent: Form) {
-  claim coefficient_of(merged(a, b), exponent)
-    == coefficient_of(a, exponent) + coefficient_of(b, exponent)
-}
-
 pub proof fn nothing_above(a: Form, bound: Form, exponent: Form) {
   require is_normal(a), is_below_power(a, bound), not is_less(exponent, bound)
   claim coefficient_of(a, exponent) == 0
@@ -81,18 +76,13 @@ pub proof fn smaller_has_fewer(a: Form, b: Form) {
       } by {
         order_is_total(f, higher)
         nothing_above(b_rest, f, higher)
-        if a is :term(e, _, a_rest) {
-          order_is_transitive(higher, e, f)
-          nothing_above(a_rest, e, higher)
-        }
+        if a is :term(e, _, a_rest) { order_is_transitive(higher, e, f) }
       }
 
       prove every higher: Form {
         if is_less(f, higher) {
           coefficient_of(a, higher) == 0 and coefficient_of(b, higher) == 0
         }
-      } by {
-        order_is_total(f, higher)
       }
     }
   }
@@ -127,8 +117,6 @@ pub proof fn merging(a: Form, b: Form) {
   claim every exponent: Form {
     coefficient_of(merged(a, b), exponent)
       == coefficient_of(a, exponent) + coefficient_of(b, exponent)
-  } by {
-    coefficients_add(a, b, exponent)
   }
 
   merged_is_normal(a, b)

@@ -48,7 +48,6 @@ proof fn repeated_square(a: Form, n: Int) {
     repeated_square(a, n - 1)
     repeated_is_normal(a, 2 * n - 2)
     times_is_associative(a, a, repeated(a, 2 * n - 2))
-    prove repeated(a, 2 * n - 1) == times(a, repeated(a, 2 * n - 2))
   }
 }
 
@@ -69,8 +68,6 @@ pub proof fn repeated_limit(a: Form, e: Form, n: Int) {
   claim repeated(a, n + 1) == times(omega_to(times(e, finite(n))), a)
 
   repeated_adds(a, n, 1)
-  one_changes_nothing(a)
-  prove repeated(a, 1) == a
   first_exponent_of_repeated(a, e, n)
   if repeated(a, n) is :term(g, c, rest) { limit_sees_first_exponent(g, c, rest, a) }
 }
@@ -79,12 +76,7 @@ proof fn first_exponent_of_repeated(a: Form, e: Form, n: Int) {
   require is_normal(a), a is :term(first, _, _) and first == e, n >= 0
   claim repeated(a, n) is :term(g, _, _) and g == times(e, finite(n))
 
-  if n > 0 {
-    first_exponent_of_repeated(a, e, n - 1)
-    one_changes_nothing(e)
-    products.times_distributes(e, one(), finite(n - 1))
-    prove plus(one(), finite(n - 1)) == finite(n)
-  }
+  if n > 0 { first_exponent_of_repeated(a, e, n - 1) }
 }
 
 proof fn limit_sees_first_exponent(e: Form, c: Int, rest: Form, limit: Form) {
@@ -100,9 +92,6 @@ pub proof fn exponents_add(a: Form, b: Form, c: Form) {
 
   if is_less(one(), a) {
     raised_in_parts(a, b)
-    raised_in_parts(a, c)
-    sums.plus_is_normal(b, c)
-    raised_in_parts(a, plus(b, c))
     parts_rebuild(b)
     parts_rebuild(c)
     parts_of_sum(omegas(b), units(b), omegas(c), units(c))
@@ -115,10 +104,6 @@ pub proof fn exponents_add(a: Form, b: Form, c: Form) {
 pub proof fn first_power(a: Form) {
   require is_normal(a)
   claim raised(a, one()) == a
-
-  one_changes_nothing(a)
-  prove omegas(one()) == :zero and units(one()) == 1
-  prove repeated(a, 1) == a
 }
 
 proof fn raised_in_parts(a: Form, b: Form) {
@@ -143,8 +128,6 @@ proof fn parts_rebuild(b: Form) {
 proof fn below_omega_is_finite(a: Form) {
   require is_normal(a), is_less(a, omega())
   claim a == :zero or (a is :term(_, n, _) and a == finite(n))
-
-  if a is :term(e, _, _) { prove not is_less(e, one()) or e == :zero }
 }
 
 // The first number's units are absorbed, unless the second is finite.
@@ -160,7 +143,6 @@ proof fn parts_of_sum(p: Form, m: Int, q: Form, n: Int) {
   prove plus(finite(m), from_parts(q, n)) == from_parts(q, count)
   sums.plus_is_associative(times(omega(), p), times(omega(), q), finite(count))
   products.times_distributes(omega(), p, q)
-  prove sum == from_parts(plus(p, q), count)
   sums.plus_is_normal(p, q)
   division.quotient_is_unique(omega(), plus(p, q), finite(count))
 }
@@ -175,27 +157,21 @@ proof fn product_of_parts(a: Form, p: Form, m: Int, q: Form, n: Int) {
     == times(limit_power(a, plus(p, q)), repeated(a, count))
 
   limit_power_is_normal(a, p)
-  limit_power_is_normal(a, q)
   repeated_is_normal(a, m)
-  repeated_is_normal(a, n)
-  repeated_is_normal(a, count)
   second = times(limit_power(a, q), repeated(a, n))
   times_is_normal(limit_power(a, q), repeated(a, n))
   times_is_associative(limit_power(a, p), repeated(a, m), second)
   prove times(repeated(a, m), second) == times(limit_power(a, q), repeated(a, count)) by {
     if q == :zero {
-      one_changes_nothing(repeated(a, n))
       one_changes_nothing(repeated(a, count))
       repeated_adds(a, m, n)
     } else {
       limit_power_absorbs(a, m, q)
-      times_is_associative(repeated(a, m), limit_power(a, q), repeated(a, n))
     }
   }
 
   times_is_associative(limit_power(a, p), limit_power(a, q), repeated(a, count))
   products.times_distributes(limit_exponent(a), p, q)
-  prove times(limit_power(a, p), limit_power(a, q)) == limit_power(a, plus(p, q))
 }
 
 proof fn limit_power_is_normal(a: Form, q: Form) {
@@ -203,7 +179,6 @@ proof fn limit_power_is_normal(a: Form, q: Form) {
   claim is_normal(limit_exponent(a)) and is_normal(limit_power(a, q))
 
   if a is :term(e, _, _) { times_is_normal(e, omega()) }
-  times_is_normal(limit_exponent(a), q)
 }
 
 proof fn repeated_adds(a: Form, m: Int, n: Int) {
@@ -214,7 +189,6 @@ proof fn repeated_adds(a: Form, m: Int, n: Int) {
   one_changes_nothing(repeated(a, n))
   if m > 0 {
     repeated_adds(a, m - 1, n)
-    repeated_is_normal(a, m - 1)
     times_is_associative(a, repeated(a, m - 1), repeated(a, n))
   }
 }
@@ -223,10 +197,11 @@ proof fn limit_power_absorbs(a: Form, n: Int, q: Form) {
   require is_normal(a), is_normal(q), a != :zero, q != :zero
   claim times(repeated(a, n), limit_power(a, q)) == limit_power(a, q)
 
-  limit_power_is_normal(a, q)
-  one_changes_nothing(limit_power(a, q))
   if n > 0 {
     limit_power_absorbs(a, n - 1, q)
+
+    // Regrouping leaves just one factor to absorb.
+    limit_power_is_normal(a, q)
     repeated_is_normal(a, n - 1)
     times_is_associative(a, repeated(a, n - 1), limit_power(a, q))
     if a is :term(e, _, _) { multiples_absorb(e, q) }
@@ -243,7 +218,6 @@ proof fn multiples_absorb(e: Form, q: Form) {
 
   times_is_associative(e, omega(), q)
   times_is_normal(omega(), q)
-  one_changes_nothing(e)
   products.times_distributes(e, one(), times(omega(), q))
   prove plus(one(), times(omega(), q)) == times(omega(), q)
 }

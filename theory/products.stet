@@ -57,6 +57,8 @@ pub proof fn times_keeps_order(a: Form, b: Form, c: Form) {
   order_is_total(b, c)
   sums.plus_undoes_minus(c, b)
   times_distributes(a, b, gap)
+
+  // a*gap isn't 0, so adding it goes higher.
   times_is_normal(a, b)
   times_is_normal(a, gap)
   sums.plus_keeps_order(times(a, b), :zero, times(a, gap))

@@ -34,10 +34,7 @@ pub proof fn plus_is_associative(a: Form, b: Form, c: Form) {
 
   if a is :term(e, _, a_rest) and b is :term(f, _, _) and c is :term(g, _, _) {
     order_is_total(e, f)
-    order_is_total(f, g)
-    order_is_total(e, g)
     order_is_transitive(e, f, g)
-    order_is_transitive(g, f, e)
     plus_is_associative(a_rest, b, c)
   }
 }
@@ -47,12 +44,8 @@ proof fn plus_is_rising(a: Form, b: Form, c: Form) {
   claim is_less(plus(a, b), plus(a, c))
 
   if a is :term(e, _, a_rest) and c is :term(g, _, _) {
-    order_is_total(e, g)
     plus_is_rising(a_rest, b, c)
-    if b is :term(f, _, _) {
-      order_is_total(e, f)
-      order_is_transitive(e, f, g)
-    }
+    if b is :term(f, _, _) { order_is_transitive(e, f, g) }
   }
 }
 
@@ -64,7 +57,6 @@ pub proof fn plus_keeps_order(a: Form, b: Form, c: Form) {
   order_is_total(b, c)
   order_is_total(plus(a, b), plus(a, c))
   if is_less(b, c) { plus_is_rising(a, b, c) }
-  if is_less(c, b) { plus_is_rising(a, c, b) }
 }
 
 pub proof fn plus_undoes_minus(a: Form, b: Form) {
