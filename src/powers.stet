@@ -49,6 +49,7 @@ fn Ordinal.limit_exponent(self) -> Ordinal {
 // Multiplies `count` copies of this ordinal.
 fn Ordinal.repeat(self, count: Nat) -> Ordinal {
   claim result.form() == repeated(@form(), count.value())
+  claim terminates
 
   // A limit's powers stay short, so its count may be far too long to take a bit at a time.
   if @is_limit() and count.checked_sub(Nat.from_u64(1)) is some(others) {
