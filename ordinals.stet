@@ -52,10 +52,18 @@ pub fn Ordinal.zero() -> Ordinal {
   of_terms([])
 }
 
-pub fn Ordinal.one() -> Ordinal { Ordinal.from_int(1) }
+pub fn Ordinal.one() -> Ordinal {
+  claim result.form() == forms.one()
+
+  Ordinal.from_int(1)
+}
 
 // Returns w, the first infinite ordinal.
-pub fn Ordinal.omega() -> Ordinal { Ordinal.omega_to(Ordinal.one()) }
+pub fn Ordinal.omega() -> Ordinal {
+  claim result.form() == forms.omega()
+
+  Ordinal.omega_to(Ordinal.one())
+}
 
 pub fn Ordinal.from_int(n: Natural) -> Ordinal {
   claim result.form() == forms.finite(n)
@@ -111,7 +119,12 @@ pub fn Ordinal.to_nat(self) -> Nat? {
 }
 
 // Returns the ordinal as an Int, or none if it's infinite or too large for one.
-pub fn Ordinal.to_int(self) -> Int? { (try @to_nat()).to_integer().to_int() }
+pub fn Ordinal.to_int(self) -> Int? {
+  claim (result is none) == is_less(forms.finite(Int.max_value()), @form())
+  claim if result is some(n) { n >= 0 and @form() == forms.finite(n) }
+
+  (try @to_nat()).to_integer().to_int()
+}
 
 // Returns -1, 0 or 1, as this ordinal is less than, equal to or greater than the other.
 pub fn Ordinal.compare(self, other: Ordinal) -> Int {

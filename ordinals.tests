@@ -27,3 +27,9 @@ test "a limit is infinite, and has no finite term" {
   expect parse(each("w", "w*2", "w^w + w")).is_limit()
   expect not parse(each("0", "3", "w^w + 1")).is_limit()
 }
+
+test "the largest Int converts back, and nothing above it does" {
+  largest = Ordinal.from_int(Int.max_value())
+  expect largest.to_int() == Int.max_value()
+  expect largest.add(parse(each("1", "9223372036854775810", "w"))).to_int() is none
+}

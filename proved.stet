@@ -24,6 +24,12 @@ pub proof fn comparison_is_transitive(a: Ordinal, b: Ordinal, c: Ordinal) {
   forms.order_is_transitive(a.form(), b.form(), c.form())
 }
 
+pub fn a_number_converts_back(n: ordinals.Natural) -> Bool {
+  claim result
+
+  Ordinal.from_int(n).to_int() == n
+}
+
 pub fn addition_is_associative(a: Ordinal, b: Ordinal, c: Ordinal) -> Bool {
   claim result
 
