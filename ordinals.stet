@@ -27,6 +27,7 @@ import ./theory/natural { merged }
 import ./theory/powers { raised, repeated }
 import ./theory/products { times }
 import ./theory/sums { minus, plus }
+import ./theory/writing { written, written_exponent, written_rest }
 
 // An ordinal as mathematics, which only claims can use.
 pub type Form = forms.Form

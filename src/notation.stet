@@ -16,6 +16,8 @@ pub Ordinal is Shown, FromText {
   misfit = "must be an ordinal, such as w^2*3 + 1"
 
   fn text(self) -> Text {
+    claim result == written(@form())
+
     var out = ""
     write_sum(edit out, self)
     out
@@ -31,19 +33,41 @@ pub Ordinal is Shown, FromText {
 }
 
 fn write_sum(edit out: Text, ordinal: Ordinal) {
+  claim out == old out + written(ordinal.form())
+
+  proof ordinal.split_at(0)
   if ordinal.is_zero() { out.add("0") }
   for at, term in ordinal.terms() {
-    if at > 0 { out.add(" + ") }
-    if term.exponent.is_zero() {
-      out.add(term.coefficient.decimal())
+    invariant if at == 0 and not ordinal.is_zero() {
+      out == old out
     } else {
-      write_power(edit out, term.exponent)
-      if term.coefficient.to_u64() != 1 { out.add("*{term.coefficient}") }
+      out + written_rest(ordinal.tail(at)) == old out + written(ordinal.form())
     }
+
+    proof ordinal.split_at(at)
+    if at > 0 { out.add(" + ") }
+    write_term(edit out, term)
+  }
+}
+
+fn write_term(edit out: Text, term: Term) {
+  claim out == old out + writing.written_term(term.exponent.form(), term.coefficient.value())
+
+  if term.exponent.is_zero() {
+    out.add(term.coefficient.decimal())
+  } else {
+    write_power(edit out, term.exponent)
+    if term.coefficient.to_u64() != 1 { out.add("*{term.coefficient}") }
   }
 }
 
 fn write_power(edit out: Text, exponent: Ordinal) {
+  claim out == old out + "w" + written_exponent(exponent.form())
+
+  prove every other: Ordinal { (exponent == other) == (exponent.form() == other.form()) } by {
+    exponent.equals_by_form(other)
+  }
+
   if exponent.to_int() == 1 {
     out.add("w")
   } else if exponent.is_finite() or exponent == Ordinal.omega() {
