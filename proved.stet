@@ -7,7 +7,17 @@ import ./theory/measures
 import ./theory/natural
 import ./theory/powers
 import ./theory/products
+import ./theory/reading
 import ./theory/sums
+
+// Equal ordinals look the same, and different ones don't.
+pub fn each_ordinal_has_its_own_text(a: Ordinal, b: Ordinal) -> Bool {
+  claim result == (a == b)
+
+  proof a.equals_by_form(b)
+  proof reading.forms_are_written_differently(a.form(), b.form())
+  "{a}" == "{b}"
+}
 
 // Any two ordinals compare one way, and `compare` calls them equal only if they're `==`.
 pub proof fn comparison_is_total(a: Ordinal, b: Ordinal) {
