@@ -9,7 +9,7 @@ pub module
 must only panic explicitly
 
 part src/terms, src/trees, src/descent
-part src/notation
+part src/notation, src/grammar
 part src/sums
 part src/products
 part src/division
@@ -26,6 +26,9 @@ import ./theory/measures { bag_form, tuple_form }
 import ./theory/natural { merged }
 import ./theory/powers { raised, repeated }
 import ./theory/products { times }
+import ./theory/reading {
+  NumberReading, Reading, meaning, read_exponent, read_number, read_sum, read_term,
+}
 import ./theory/sums { minus, plus }
 import ./theory/writing { written, written_exponent, written_rest }
 

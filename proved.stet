@@ -1,6 +1,7 @@
 // The laws that the package's users rely on, each about the functions that they call. This file is
 // only here for its proofs. A law that builds ordinals is a function that's proved to return true.
 
+import system
 import ./ordinals { Ordinal, Tree, check_descent, forms_of, from_bag, from_tree, from_tuple }
 import ./theory/forms
 import ./theory/measures
@@ -17,6 +18,23 @@ pub fn each_ordinal_has_its_own_text(a: Ordinal, b: Ordinal) -> Bool {
   proof a.equals_by_form(b)
   proof reading.forms_are_written_differently(a.form(), b.form())
   "{a}" == "{b}"
+}
+
+pub fn the_text_reads_back(a: Ordinal, max_depth: Size) -> Bool {
+  claim if reading.nesting(a.form()) <= max_depth { succeeds and result }
+
+  proof reading.reading_undoes_writing(a.form(), max_depth)
+  are_equal(ordinals.parse("{a}", max_depth), a)
+}
+
+// This is how bytes and SQL rows are read, so no ordinal is too deep to get back from those.
+pub fn saved_text_reads_back(a: Ordinal) -> Bool {
+  claim result
+
+  text = "{a}"
+  proof reading.nesting_fits_in_text(a.form())
+  proof reading.reading_undoes_writing(a.form(), system.no_limit)
+  Ordinal.read_saved(text) is some(found) and are_equal(found, a)
 }
 
 // Any two ordinals compare one way, and `compare` calls them equal only if they're `==`.

@@ -24,10 +24,16 @@ pub Ordinal is Shown, FromText {
   }
 
   fn read(text: Str) -> Ordinal? {
+    claim (result is none) == (meaning(text, default_max_depth) is none)
+    claim if result is some(ordinal) { meaning(text, default_max_depth) == some(ordinal.form()) }
+
     parse(text) catch _ { return none }
   }
 
   fn read_saved(text: Str) -> Ordinal? {
+    claim (result is none) == (meaning(text, system.no_limit) is none)
+    claim if result is some(ordinal) { meaning(text, system.no_limit) == some(ordinal.form()) }
+
     parse(text, system.no_limit) catch _ { return none }
   }
 }
@@ -83,17 +89,25 @@ fn write_power(edit out: Text, exponent: Ordinal) {
 // Reads a normal form, such as "w^(w + 1)*2 + w + 5". Spaces are optional, ω may stand for w and ·
 // for *, and w^w^2 means w^(w^2). It fails if exponents are nested more than `max_depth` deep.
 pub fn parse(text: Str, max_depth: Size = default_max_depth) -> Ordinal fails ParseError {
+  claim meaning(text, max_depth) == if succeeds { some(result.form()) } else { none }
+
   var reader = Reader { input: scan.new(text), max_depth }
   ordinal = reader.sum(0)
   reader.input.expect_end()
   ordinal
 }
 
-// Each method's `depth` is the number of exponents that it's inside.
+// Each method's `depth` is the number of exponents that it's inside. Its claims say that it follows
+// its rule of the grammar in theory/reading.stet.
 type Reader { input: scan.Scanner, max_depth: Size }
+  claim skips_only_spaces(@input)
 
 // allow(deep-input): `exponent` fails at `max_depth`, which the caller chooses.
 fn Reader.sum(edit self, depth: Size) -> Ordinal fails ParseError {
+  spec levels = old @max_depth - depth
+  spec whole = read_sum((old self).unread(), levels, none)
+
+  claim whole == if succeeds { some(result.reading(@unread())) } else { none }
   claim terminates
   claim @max_depth == old @max_depth and @input.remaining() <= (old self).input.remaining()
   decreases (@max_depth - depth, 2)
@@ -102,11 +116,16 @@ fn Reader.sum(edit self, depth: Size) -> Ordinal fails ParseError {
   loop {
     // This is why the result is in normal form.
     invariant are_falling(terms)
+    invariant whole == sum_after(terms, @unread(), levels)
+    invariant @input.remaining() <= (old self).input.remaining()
     decreases @input.remaining()
 
+    spec text = @unread()
     _ = @input.skip_to_token()
+    prove @unread() == text
     start = @input.offset()
     term = @term(depth)
+    proof reading_a_term(terms, term, text, @unread(), levels)
     if not term.coefficient.is_zero() {
       // To add these up would silently drop a term, since w + w^2 is just w^2.
       if terms.last() is some(last) and not term.exponent.is_less_than(last.exponent) {
@@ -116,7 +135,7 @@ fn Reader.sum(edit self, depth: Size) -> Ordinal fails ParseError {
       terms.push(term)
     }
 
-    if not @input.eat_token("+") { break }
+    if not @eat("+") { break }
   }
 
   proof falling_is_normal(terms)
@@ -124,6 +143,8 @@ fn Reader.sum(edit self, depth: Size) -> Ordinal fails ParseError {
 }
 
 fn Reader.term(edit self, depth: Size) -> Term fails ParseError {
+  claim read_term((old self).unread(), @max_depth - depth)
+    == if succeeds { some(result.reading(@unread())) } else { none }
   claim @max_depth == old @max_depth and @input.remaining() <= (old self).input.remaining()
   decreases (@max_depth - depth, 1)
 
@@ -132,33 +153,55 @@ fn Reader.term(edit self, depth: Size) -> Term fails ParseError {
   }
 
   exponent = @exponent(depth)
-  has_coefficient = @input.eat_token("*") or @input.eat_token("·")
+  has_coefficient = @eat("*") or @eat("·")
   coefficient = if has_coefficient { @number("expected a number") } else { Nat.from_u64(1) }
   Term { exponent, coefficient }
 }
 
 // Reads the exponent of the w that was just read, which is 1 if none is written.
 fn Reader.exponent(edit self, depth: Size) -> Ordinal fails ParseError {
+  claim read_exponent((old self).unread(), @max_depth - depth)
+    == if succeeds { some(result.reading(@unread())) } else { none }
   claim @max_depth == old @max_depth and @input.remaining() <= (old self).input.remaining()
   decreases (@max_depth - depth, 0)
 
-  if not @input.eat_token("^") { return Ordinal.one() }
+  if not @eat("^") { return Ordinal.one() }
   if depth >= @max_depth {
     fail @input.error("exponents are nested deeper than max_depth, which is {@max_depth}")
   }
 
   if @eat_omega() { return Ordinal.omega_to(@exponent(depth + 1)) }
-  if not @input.eat_token("(") {
+  if not @eat("(") {
     return Ordinal.from_nat(@number("expected a number, w or ("))
   }
 
   exponent = @sum(depth + 1)
-  @input.expect_token(")")
+  @expect_token(")")
   exponent
 }
 
-fn Reader.eat_omega(edit self) -> Bool { @input.eat_token("w") or @input.eat_token("ω") }
+fn Reader.eat_omega(edit self) -> Bool { @eat("w") or @eat("ω") }
 
 fn Reader.number(edit self, if_missing: Str) -> Nat fails ParseError {
+  claim read_number((old self).unread())
+    == if succeeds {
+      some(NumberReading { value: result.value(), rest: @unread() })
+    } else {
+      none
+    }
+
   Nat.parse_decimal(@input.eat_word(digits), system.no_limit) else fail @input.error(if_missing)
+}
+
+fn Reader.eat(edit self, token: Str) -> Bool {
+  claim reading.after((old self).unread(), token) == if result { some(@unread()) } else { none }
+  claim result or @unread() == (old self).unread()
+
+  @input.eat_token(token)
+}
+
+fn Reader.expect_token(edit self, token: Str) fails ParseError {
+  claim reading.after((old self).unread(), token) == if succeeds { some(@unread()) } else { none }
+
+  @input.expect_token(token)
 }

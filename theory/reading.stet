@@ -117,11 +117,20 @@ pub spec fn nesting(a: Form) -> Int {
 }
 
 pub proof fn reading_undoes_writing(a: Form, levels: Int) {
-  require is_normal(a), nesting(a) <= levels
-  claim meaning(written(a), levels) == some(a)
+  require is_normal(a)
+  claim if nesting(a) <= levels { meaning(written(a), levels) == some(a) }
 
-  sum_reads_back(a, [], levels, none)
+  if nesting(a) <= levels { sum_reads_back(a, [], levels, none) }
   written_is_trimmed(a, [])
+}
+
+pub proof fn nesting_fits_in_text(a: Form) {
+  claim nesting(a) <= written(a).size
+
+  if a is :term(e, _, rest) {
+    nesting_fits_in_text(e)
+    nesting_fits_in_text(rest)
+  }
 }
 
 pub proof fn forms_are_written_differently(a: Form, b: Form) {
