@@ -37,6 +37,14 @@ pub fn saved_text_reads_back(a: Ordinal) -> Bool {
   Ordinal.read_saved(text) is some(found) and are_equal(found, a)
 }
 
+// JSON and other formats of text are read by `read`.
+pub fn outside_text_reads_back(a: Ordinal) -> Bool {
+  claim if reading.nesting(a.form()) <= 1000 { result }
+
+  proof reading.reading_undoes_writing(a.form(), 1000)
+  Ordinal.read("{a}") is some(found) and are_equal(found, a)
+}
+
 // Any two ordinals compare one way, and `compare` calls them equal only if they're `==`.
 pub proof fn comparison_is_total(a: Ordinal, b: Ordinal) {
   claim a.compare(b) == -b.compare(a)

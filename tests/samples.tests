@@ -1,5 +1,6 @@
 // Ordinals for the other tests to try.
 
+import big { Nat }
 import ordinals { Ordinal, parse }
 
 // Every ordinal whose coefficients are at most 2, and whose exponents are 0, 1, w or w + 1.
@@ -30,6 +31,44 @@ fn draw(edit picks: List<u8>, depth: Int) -> Ordinal {
   var sum = Ordinal.zero()
   for exponent in exponents { sum = sum.add(Ordinal.omega_to(exponent)) }
   sum
+}
+
+// A generated recipe for an ordinal that's too large for the model. It may have hundreds of levels,
+// and its numbers lie at the edges of Ints, limbs and decimal digits.
+pub data LargeSample { moves: List<Move> }
+
+// Each move starts a new ordinal, changes the latest one, or adds that to the one before.
+pub type Move = start(Edge) | scale(Edge) | raise(Height) | merge
+pub type Height = Int where 1 <= it <= 40
+
+// The number base^power + offset.
+pub data Edge { base: Base, power: Power, offset: Offset }
+pub type Power = Int where 0 <= it <= 40
+pub type Offset = Int where -1 <= it <= 1
+
+pub table Base | value: u64 {
+  digit        | 10
+  half_limb    | 1 << 32
+  int          | 1 << 63
+}
+
+pub fn LargeSample.ordinal(self) -> Ordinal {
+  var earlier = List<Ordinal>(), latest = Ordinal.one()
+  for move in @moves {
+    match move {
+      :start(edge) => earlier.push(replace(edit latest, edge.ordinal()))
+      :scale(edge) => latest = latest.mul(edge.ordinal())
+      :raise(height) => for _ in 0..height { latest = Ordinal.omega_to(latest) }
+      :merge => latest = latest.natural_sum(earlier.pop() else Ordinal.one())
+    }
+  }
+
+  for other in earlier { latest = latest.natural_sum(other) }
+  latest
+}
+
+fn Edge.ordinal(self) -> Ordinal {
+  Ordinal.from_nat(Nat.from_u64(@base.value).pow(@power).to_integer().add_int(@offset).magnitude)
 }
 
 test "a sample's written form reads back" (sample: Sample) {

@@ -1,0 +1,56 @@
+// Ordinals on their way through the formats that a caller saves or sends them in.
+
+import bytes { Bytes }
+import json { Json }
+import ordinals { Ordinal, parse }
+import ./samples { LargeSample }
+
+data Checkpoint is Bytes, Json { current: Ordinal, visits: Map<Ordinal, Int> }
+
+test "large ordinals read back as text, fields and keys" (a: LargeSample, b: LargeSample) {
+  current = a.ordinal()
+  expect parse("{current}", max_depth: 100_000) == current
+  checkpoint = Checkpoint { current, visits: Map.of_pairs([(current, 1), (b.ordinal(), 2)]) }
+  expect bytes.try_decode<Checkpoint>(bytes.encode(checkpoint)) == checkpoint
+  fits_json = checkpoint.visits.all((ordinal, _) => nesting(ordinal) <= 1000)
+  expect json.try_decode<Checkpoint>(json.encode(checkpoint))
+    == if fits_json { some(checkpoint) } else { none }
+}
+
+fn nesting(ordinal: Ordinal) -> Int {
+  written = ordinal.terms().filter(term => Ordinal.one().is_less_than(term.exponent))
+  written.map(term => 1 + nesting(term.exponent)).max() else 0
+}
+
+test "bytes hold the written form, so what was saved earlier still reads" {
+  text = "w^(w + 1)*18446744073709551617 + w^w + w + 5"
+  expect bytes.encode(parse(text)) == bytes.encode<Text>(text)
+  expect bytes.try_decode<Ordinal>(bytes.encode<Text>(text)) == parse(text)
+}
+
+test "saved text that isn't a normal form is refused" {
+  saved = bytes.encode<Text>(each("", "1 + w", "w + w", "w^(1 + w)", "w^(w", "w +", "-1"))
+  expect bytes.try_decode<Ordinal>(saved) is none
+}
+
+test "saved bytes that were cut short aren't read as a smaller ordinal" {
+  saved = bytes.encode(parse("w^12*34 + 56"))
+  expect bytes.try_decode<Ordinal>(saved[..each(0..saved.size)]) is none
+}
+
+test "bytes read back at any depth, and JSON up to 1,000 levels" {
+  levels = each(1000, 1001, 3000)
+  tower = parse("w^".repeat(levels) + "2", max_depth: levels)
+  expect bytes.try_decode<Ordinal>(bytes.encode(tower)) == tower
+  if levels <= 1000 {
+    expect json.decode<Ordinal>(json.encode(tower)) == tower
+  } else {
+    expect json.decode<Ordinal>(json.encode(tower)) fails _
+  }
+}
+
+test "a coefficient may be longer than the 5,000 digits that a Nat's own JSON allows" {
+  long = parse("w^{"7".repeat(5001)}*{"9".repeat(5001)}")
+  expect json.decode<Ordinal>(json.encode(long)) == long
+  expect bytes.try_decode<Ordinal>(bytes.encode(long)) == long
+}
