@@ -29,6 +29,7 @@ import ./theory/products { times }
 import ./theory/reading {
   NumberReading, Reading, meaning, read_exponent, read_number, read_sum, read_term,
 }
+import ./theory/sizes { is_too_large, term_count }
 import ./theory/sums { minus, plus }
 import ./theory/writing { written, written_exponent, written_rest }
 

@@ -9,6 +9,7 @@ import ./theory/natural
 import ./theory/powers
 import ./theory/products
 import ./theory/reading
+import ./theory/sizes
 import ./theory/sums
 
 // Equal ordinals look the same, and different ones don't.
@@ -120,9 +121,35 @@ pub fn division_rebuilds_the_dividend(dividend: Ordinal, divisor: Ordinal) -> Bo
     and found.remainder.is_less_than(divisor)
 }
 
+// A power is only refused if it really has more than `max_size` terms, or a first coefficient of
+// more than that many bits.
+pub fn a_power_that_fits_is_given(a: Ordinal, b: Ordinal, max_size: Size) -> Bool {
+  claim if sizes.fits(powers.raised(a.form(), b.form()), max_size) { result }
+
+  proof sizes.size_of_power(a.form(), b.form(), max_size)
+  _ = a.pow(b, max_size) catch _ { return false }
+  true
+}
+
+// A limit's powers have no more terms than it does, and `max_size` holds the others down.
+pub fn max_size_bounds_a_power(a: Ordinal, b: Ordinal, max_size: Size) -> Bool {
+  require max_size > 0
+  claim result
+
+  proof sizes.size_of_power(a.form(), b.form(), max_size)
+  power = a.pow(b, max_size) catch _ { return true }
+  proof a.counting_terms()
+  proof power.counting_terms()
+  bits = power.terms().first()?.coefficient.bit_length() else 0
+  max_terms = if a.is_limit() { a.terms().size } else { max_size }
+  power.terms().size <= max_terms and (not a.is_finite() or bits < 2 * max_size)
+}
+
 pub fn first_powers(a: Ordinal) -> Bool {
   claim if succeeds { result }
+  claim if sizes.fits(a.form(), Size.max_items()) { succeeds }
 
+  proof sizes.size_of_power(a.form(), forms.one(), Size.max_items())
   proof powers.first_power(a.form())
   are_equal(a.pow(Ordinal.zero()), Ordinal.one()) and are_equal(a.pow(Ordinal.one()), a)
 }

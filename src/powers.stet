@@ -20,6 +20,8 @@ TooLarge is Shown {
 pub fn Ordinal.pow(self, exponent: Ordinal, max_size: Size = Size.max_items()) -> Ordinal
     fails TooLarge {
   claim if succeeds { result.form() == raised(@form(), exponent.form()) }
+  claim fails == is_too_large(@form(), exponent.form(), max_size)
+  claim if fails TooLarge { max_size: named } { named == max_size }
 
   if exponent.is_zero() { return Ordinal.one() }
   if @is_zero() or @compare(Ordinal.one()) == 0 { return self }
@@ -27,6 +29,8 @@ pub fn Ordinal.pow(self, exponent: Ordinal, max_size: Size = Size.max_items()) -
   // If the exponent is w*q + n, the power is (self^w)^q * self^n.
   Division { quotient, remainder } = exponent.div_rem(Ordinal.omega()) else never
   count = remainder.to_nat() else never
+  proof powers.units_are_the_finite_term(exponent.form())
+  prove count.value() == powers.units(exponent.form())
   growth = count.mul(Nat.from_u64(u64(@growth_per_factor())))
   if growth.compare(Nat.from_u64(u64(max_size))) >= 0 { fail TooLarge { max_size } }
   Ordinal.omega_to(@limit_exponent().mul(quotient)).mul(@repeat(count))
@@ -35,7 +39,9 @@ pub fn Ordinal.pow(self, exponent: Ordinal, max_size: Size = Size.max_items()) -
 // How many more bits or terms a power of this ordinal has for each further factor.
 fn Ordinal.growth_per_factor(self) -> Size {
   require not @is_zero()
+  claim result == sizes.growth(@form())
 
+  proof @counting_terms()
   if @is_finite() { return @terms()[0].coefficient.bit_length() - 1 }
   if @is_limit() { 0 } else { @terms().size - 1 }
 }

@@ -76,6 +76,18 @@ proof fn falling_is_normal(terms: [Term]) {
   if terms.size > 0 { falling_is_normal(terms[1..]) }
 }
 
+pub proof fn Ordinal.counting_terms(self) {
+  claim term_count(@form()) == @terms().size
+
+  counting(@sum.value)
+}
+
+proof fn counting(terms: [Term]) {
+  claim term_count(form_of(terms)) == terms.size
+
+  if terms.size > 0 { counting(terms[1..]) }
+}
+
 proof fn last_term_decides_limit(terms: [Term]) {
   claim forms.is_limit(form_of(terms))
     == (terms.last() is some(last) and last.exponent.form() != :zero)

@@ -1,5 +1,6 @@
+import big { Nat }
 import ordinals { Ordinal, TooLarge, parse }
-import ./samples { Sample }
+import ./samples { Sample, small_world }
 
 test "worked powers" {
   (base, exponent, power) = each(
@@ -38,6 +39,42 @@ test "max_size counts a power's terms or bits" {
   expect base.pow(parse("10"), max_size: 10) fails TooLarge { max_size: 10 }
   expect parse("w^2 + w + 1").pow(parse("4"), max_size: 9).terms().size == 9
   expect parse("w^2 + w + 1").pow(parse("4"), max_size: 8) fails _
+}
+
+// Takes the edge from the size of the real answer.
+fn check_edge_of_terms(base: Ordinal, exponent: Ordinal) {
+  if base.is_finite() or exponent.is_zero() { return }
+  power = base.pow(exponent)
+  edge = if base.is_limit() { 1 } else { power.terms().size }
+  expect base.pow(exponent, max_size: edge) == power
+  expect base.pow(exponent, max_size: edge - 1) fails TooLarge { max_size: edge - 1 }
+}
+
+test "max_size has an exact edge for all small infinite bases" {
+  exponent = parse(each("1", "2", "7", "w", "w + 1", "w^w + 5"))
+  for base in small_world() { check_edge_of_terms(base, exponent) }
+}
+
+test "max_size has an exact edge for an infinite base" (a: Sample, b: Sample) {
+  check_edge_of_terms(a.ordinal(), b.ordinal())
+}
+
+test "max_size counts a finite base as the power of 2 at or below it" {
+  bits = each(1, 2, 3, 63, 64, 65)
+  least = Nat.from_u64(1).shl(bits)
+  most = least.shl(1).to_integer().sub_int(1).magnitude
+  base = Ordinal.from_nat(each(least, most))
+  count = each(1, 2, 9)
+  exponent = parse(each("", "w + ") + "{count}")
+  edge = least.pow(count).bit_length()
+  expect base.pow(exponent, max_size: edge) == base.pow(exponent)
+  expect base.pow(exponent, max_size: edge - 1) fails TooLarge { max_size: edge - 1 }
+}
+
+test "a power that's 0 or 1 is never refused" {
+  base = parse(each("0", "1"))
+  expect base.pow(parse(each("1", "w + 99999999999999999999")), max_size: 0) == base
+  expect parse(each("0", "9", "w + 1")).pow(Ordinal.zero(), max_size: 0) == Ordinal.one()
 }
 
 test "a power of a power multiplies the exponents" (a: Sample, b: Sample, c: Sample) {

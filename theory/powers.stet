@@ -2,6 +2,7 @@
 
 import ./division { quotient_of }
 import ./forms { Form, finite, is_less, is_limit, is_normal, omega, omega_to, one }
+import ./natural { coefficient_of }
 import ./products { one_changes_nothing, times, times_is_associative, times_is_normal }
 import ./sums { minus, plus }
 
@@ -17,9 +18,9 @@ pub spec fn raised(a: Form, b: Form) -> Form {
   times(limit_power(a, omegas(b)), repeated(a, units(b)))
 }
 
-spec fn omegas(b: Form) -> Form { quotient_of(b, omega()) }
+pub spec fn omegas(b: Form) -> Form { quotient_of(b, omega()) }
 
-spec fn units(b: Form) -> Int {
+pub spec fn units(b: Form) -> Int {
   if minus(b, times(omega(), omegas(b))) is :term(_, n, _) { n } else { 0 }
 }
 
@@ -123,6 +124,21 @@ proof fn parts_rebuild(b: Form) {
   times_is_normal(omega(), omegas(b))
   sums.plus_undoes_minus(b, times(omega(), omegas(b)))
   below_omega_is_finite(minus(b, times(omega(), omegas(b))))
+}
+
+pub proof fn units_are_the_finite_term(b: Form) {
+  require is_normal(b)
+  claim units(b) >= 0 and units(b) == coefficient_of(b, :zero)
+
+  parts_rebuild(b)
+  finite_term_of_parts(omegas(b), units(b))
+}
+
+proof fn finite_term_of_parts(q: Form, n: Int) {
+  require n >= 0
+  claim coefficient_of(from_parts(q, n), :zero) == n
+
+  if q is :term(_, _, rest) { finite_term_of_parts(rest, n) }
 }
 
 proof fn below_omega_is_finite(a: Form) {

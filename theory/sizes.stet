@@ -1,0 +1,129 @@
+// How large a power is, and so why `pow` can tell before it does any work.
+
+import big { bit_size, power }
+import ./forms { Form, finite, is_less, is_limit, is_normal, omega_to, one }
+import ./natural { coefficient_of }
+import ./powers { raised, repeated, repeated_is_normal, units }
+import ./products { times }
+
+pub spec fn term_count(a: Form) -> Int {
+  claim result >= 0
+
+  if a is :term(_, _, rest) { 1 + term_count(rest) } else { 0 }
+}
+
+// The bits in the first coefficient.
+pub spec fn leading_bits(a: Form) -> Int {
+  if a is :term(_, c, _) { bit_size(c) } else { 0 }
+}
+
+pub spec fn fits(a: Form, max_size: Int) -> Bool {
+  term_count(a) <= max_size and leading_bits(a) <= max_size
+}
+
+// How many terms each further factor of a adds to a power, or at least how many bits.
+pub spec fn growth(a: Form) -> Int {
+  if a is :term(:zero, _, _) { return leading_bits(a) - 1 }
+  if is_limit(a) { 0 } else { term_count(a) - 1 }
+}
+
+// The rule by which `pow` refuses a^b.
+pub spec fn is_too_large(a: Form, b: Form, max_size: Int) -> Bool {
+  is_less(one(), a) and b != :zero and coefficient_of(b, :zero) * growth(a) >= max_size
+}
+
+// The rule refuses no power that fits, and lets none through that's much too large.
+pub proof fn size_of_power(a: Form, b: Form, max_size: Int) {
+  require is_normal(a), is_normal(b)
+  claim if is_too_large(a, b, max_size) { not fits(raised(a, b), max_size) }
+  claim if max_size > 0 and not is_too_large(a, b, max_size) {
+    term_count(raised(a, b)) <= if is_limit(a) { term_count(a) } else { max_size }
+  }
+
+  claim if max_size > 0 and not is_too_large(a, b, max_size) and a is :zero | :term(:zero, _, _) {
+    leading_bits(raised(a, b)) < 2 * max_size
+  }
+
+  prove bit_size(1) == 1
+
+  if is_less(one(), a) and b != :zero {
+    n = units(b)
+    powers.units_are_the_finite_term(b)
+    repeated_is_normal(a, n)
+    shifting_keeps_size(times(powers.limit_exponent(a), powers.omegas(b)), repeated(a, n))
+    if a is :term(:zero, c, _) {
+      prove a == finite(c) and c >= 2
+      repeated_number(c, n)
+      bits_of_power(c, n)
+    } else {
+      terms_of_repeated(a, n)
+    }
+  } else {
+    prove raised(a, b) == :zero or raised(a, b) == one()
+  }
+}
+
+proof fn terms_of_product(a: Form, b: Form) {
+  require is_normal(a), is_normal(b), a != :zero, b != :zero
+  claim term_count(times(a, b)) == term_count(b) + if is_limit(b) { 0 } else { term_count(a) - 1 }
+  claim is_limit(times(a, b)) == (is_limit(a) or is_limit(b))
+
+  if b is :term(_, _, rest) and rest != :zero { terms_of_product(a, rest) }
+}
+
+proof fn terms_of_repeated(a: Form, n: Int) {
+  require is_normal(a), a != :zero, n >= 0
+  claim repeated(a, n) != :zero and is_limit(repeated(a, n)) == (is_limit(a) and n > 0)
+  claim term_count(repeated(a, n))
+    == 1 + (if is_limit(a) { min(n, 1) } else { n }) * (term_count(a) - 1)
+
+  if n > 0 {
+    terms_of_repeated(a, n - 1)
+    repeated_is_normal(a, n - 1)
+    terms_of_product(a, repeated(a, n - 1))
+  }
+}
+
+proof fn shifting_keeps_size(e: Form, a: Form) {
+  require is_normal(a)
+  claim term_count(times(omega_to(e), a)) == term_count(a)
+  claim leading_bits(times(omega_to(e), a)) == leading_bits(a)
+
+  if a is :term(_, _, rest) { shifting_keeps_size(e, rest) }
+}
+
+pub proof fn repeated_number(c: Int, n: Int) {
+  require c > 0
+  claim repeated(finite(c), n) == finite(power(c, n))
+
+  if n > 0 { repeated_number(c, n - 1) }
+}
+
+proof fn bits_of_power(c: Int, n: Int) {
+  spec least = n * (bit_size(c) - 1)
+
+  require c >= 2, n >= 0
+
+  claim least < bit_size(power(c, n)) <= 2 * least + 1
+
+  bits = bit_size(c) - 1
+  big.bit_size_lower_bound(c)
+  big.bit_size_upper_bound(c)
+  prove bits >= 1
+  big.power_of_two_is_monotonic(bits + 1, 2 * bits)
+  power_is_between(c, bits, n)
+  big.bit_size_upper_bound(power(c, n))
+  if bit_size(power(c, n)) <= least { big.power_of_two_is_monotonic(bit_size(power(c, n)), least) }
+  big.bit_size_at_most(power(c, n), 2 * least + 1)
+}
+
+proof fn power_is_between(c: Int, bits: Int, n: Int) {
+  require bits >= 0, n >= 0, power(2, bits) <= c <= power(2, 2 * bits)
+  claim power(2, n * bits) <= power(c, n) <= power(2, 2 * n * bits)
+
+  if n > 0 {
+    power_is_between(c, bits, n - 1)
+    big.exponents_add(2, bits, (n - 1) * bits)
+    big.exponents_add(2, 2 * bits, 2 * (n - 1) * bits)
+  }
+}
