@@ -161,6 +161,18 @@ pub fn exponents_add(a: Ordinal, b: Ordinal, c: Ordinal) -> Bool {
   are_equal(a.pow(b.add(c)), a.pow(b).mul(a.pow(c)))
 }
 
+// Progress in an exponent is never lost or made up, unless the base is 0 or 1.
+pub fn powers_keep_order(a: Ordinal, b: Ordinal, c: Ordinal) -> Bool {
+  claim if succeeds { result }
+
+  if not Ordinal.one().is_less_than(a) { return true }
+  proof powers.raised_keeps_order(a.form(), b.form(), c.form())
+  proof powers.raised_keeps_order(a.form(), c.form(), b.form())
+  proof forms.order_is_total(b.form(), c.form())
+  proof forms.order_is_total(powers.raised(a.form(), b.form()), powers.raised(a.form(), c.form()))
+  a.pow(b).compare(a.pow(c)) == b.compare(c)
+}
+
 pub fn natural_sum_ignores_order(a: Ordinal, b: Ordinal, c: Ordinal) -> Bool {
   claim result
 

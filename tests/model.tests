@@ -38,6 +38,27 @@ pub fn Plain.mul(self, other: Plain) -> Plain {
   product
 }
 
+// Multiplies by self^(w^p) for each w^p in the exponent.
+pub fn Plain.pow(self, exponent: Plain) -> Plain {
+  var product = omega_to(Plain {})
+  for power in exponent.powers { product = product.mul(@to_omega_to(power)) }
+  product
+}
+
+// Returns self^(w^p).
+fn Plain.to_omega_to(self, p: Plain) -> Plain {
+  if p.powers.is_empty() { return self }
+  if not @is_finite() { return omega_to(@powers[0].mul(omega_to(p))) }
+  if @powers.size < 2 { return self }
+
+  // A number uses up one w of the exponent to reach w, which an infinite p doesn't miss.
+  omega_to(omega_to(if p.is_finite() { Plain { powers: p.powers[1..] } } else { p }))
+}
+
+fn Plain.is_finite(self) -> Bool { @powers.all(power => power.powers.is_empty()) }
+
+fn omega_to(power: Plain) -> Plain { Plain { powers: [power] } }
+
 // The sum of w^p for each p, largest first.
 pub fn of_powers(take powers: List<Plain>) -> Plain {
   powers.sort_with((a, b) => b.is_less(a))

@@ -1,5 +1,6 @@
 import big { Nat }
 import ordinals { Ordinal, TooLarge, parse }
+import ./model { plain }
 import ./samples { Sample, small_world }
 
 test "worked powers" {
@@ -21,6 +22,19 @@ test "worked powers" {
   )
 
   expect parse(base).pow(parse(exponent)) == parse(power)
+}
+
+test "powers agree with the model on all small pairs" {
+  world = small_world()
+  for a in world {
+    for b in world { expect plain(a.pow(b)) == plain(a).pow(plain(b)) }
+  }
+}
+
+test "powers agree with the model" (a: Sample, b: Sample) {
+  for base in [a.ordinal(), Ordinal.from_int(3)] {
+    expect plain(base.pow(b.ordinal())) == plain(base).pow(plain(b.ordinal()))
+  }
 }
 
 test "a power that nothing could hold is refused" {

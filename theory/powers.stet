@@ -102,6 +102,52 @@ pub proof fn exponents_add(a: Form, b: Form, c: Form) {
   }
 }
 
+// If c is b + gap, then a^c is a^b * a^gap, and a^gap is more than 1.
+pub proof fn raised_keeps_order(a: Form, b: Form, c: Form) {
+  require is_normal(a), is_normal(b), is_normal(c), is_less(one(), a)
+  claim if is_less(b, c) { is_less(raised(a, b), raised(a, c)) }
+
+  if is_less(b, c) {
+    gap = minus(c, b)
+    forms.order_is_total(b, c)
+    sums.plus_undoes_minus(c, b)
+    exponents_add(a, b, gap)
+    raised_is_above_one(a, b)
+    raised_is_above_one(a, gap)
+    one_changes_nothing(raised(a, b))
+    products.times_keeps_order(raised(a, b), one(), raised(a, gap))
+  }
+}
+
+proof fn raised_is_above_one(a: Form, b: Form) {
+  require is_normal(a), is_normal(b), is_less(one(), a)
+  claim is_normal(raised(a, b)) and (b == :zero or is_less(one(), raised(a, b)))
+
+  parts_rebuild(b)
+  limit_power_is_normal(a, omegas(b))
+  repeated_is_normal(a, units(b))
+  repeated_is_above_one(a, units(b))
+  times_is_normal(limit_power(a, omegas(b)), repeated(a, units(b)))
+  prove omegas(b) == :zero or is_less(one(), limit_power(a, omegas(b)))
+  product_is_above_one(limit_power(a, omegas(b)), repeated(a, units(b)))
+}
+
+proof fn repeated_is_above_one(a: Form, n: Int) {
+  require is_normal(a), is_less(one(), a)
+  claim n <= 0 or is_less(one(), repeated(a, n))
+
+  if n > 0 {
+    repeated_is_above_one(a, n - 1)
+    repeated_is_normal(a, n - 1)
+    product_is_above_one(a, repeated(a, n - 1))
+  }
+}
+
+proof fn product_is_above_one(a: Form, b: Form) {
+  require is_normal(a), is_normal(b), a != :zero, b != :zero
+  claim if is_less(one(), a) or is_less(one(), b) { is_less(one(), times(a, b)) }
+}
+
 pub proof fn first_power(a: Form) {
   require is_normal(a)
   claim raised(a, one()) == a
