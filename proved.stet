@@ -201,6 +201,36 @@ pub fn tuples_keep_order(a: [Int], b: [Int], at: Size) -> Bool {
   from_tuple(a).is_less_than(from_tuple(b))
 }
 
+// A tuple's ordinal falls, stays level or rises exactly when the tuple does.
+pub fn tuples_compare_exactly(a: [Int], b: [Int]) -> Int {
+  require a.size == b.size, a.all(part => part >= 0), b.all(part => part >= 0)
+  claim succeeds and (result < 0) == measures.is_smaller_tuple(a, b)
+  claim succeeds and (result == 0) == (a == b)
+  claim succeeds and (result > 0) == measures.is_smaller_tuple(b, a)
+
+  proof measures.tuple_order_is_exact(a, b)
+  proof measures.tuple_order_is_exact(b, a)
+  compared(from_tuple(a), from_tuple(b))
+}
+
+pub fn a_leading_zero_changes_no_tuple(parts: [Int]) -> Bool {
+  require parts.all(part => part >= 0)
+  claim succeeds and result
+
+  longer = [0] + parts
+  are_equal(from_tuple(longer), from_tuple(parts))
+}
+
+// A bag's ordinal falls or rises exactly when the bag does, in the multiset order.
+pub fn bags_compare_exactly(a: [Ordinal], b: [Ordinal]) -> Int {
+  claim (result < 0) == measures.is_smaller_bag(forms_of(a), forms_of(b))
+  claim (result > 0) == measures.is_smaller_bag(forms_of(b), forms_of(a))
+
+  proof measures.bag_order_is_exact(forms_of(a), forms_of(b))
+  proof measures.bag_order_is_exact(forms_of(b), forms_of(a))
+  compared(from_bag(a), from_bag(b))
+}
+
 // Two bags get the same ordinal exactly when they have the same items, in any order.
 pub fn bags_ignore_only_order(a: [Ordinal], b: [Ordinal]) -> Bool {
   claim result == is_permutation(forms_of(a), forms_of(b))
@@ -256,4 +286,13 @@ fn are_equal(a: Ordinal, b: Ordinal) -> Bool {
 
   proof a.equals_by_form(b)
   a == b
+}
+
+fn compared(a: Ordinal, b: Ordinal) -> Int {
+  claim (result < 0) == forms.is_less(a.form(), b.form())
+  claim (result == 0) == (a.form() == b.form())
+  claim (result > 0) == forms.is_less(b.form(), a.form())
+
+  proof forms.order_is_total(a.form(), b.form())
+  a.compare(b)
 }

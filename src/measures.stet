@@ -16,6 +16,9 @@ NegativePart is Shown {
 pub fn from_tuple(parts: [Int]) -> Ordinal fails NegativePart {
   claim fails == parts.any(value => value < 0)
   claim if succeeds { result.form() == tuple_form(parts) }
+  claim if fails NegativePart { index, value } {
+    parts.find_where(part => part < 0) == some(index) and value == parts[index]
+  }
 
   var terms = List<Term>()
   for index, value in parts {

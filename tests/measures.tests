@@ -30,6 +30,13 @@ test "a bag's counts are its coefficients" {
   expect bag([]).is_zero() and bag([0]) == Ordinal.one()
 }
 
+test "a bag that only looks smaller stays level or rises" {
+  expect bag([0, 1, 2]).compare(bag([2, 1, 0])) == 0
+  expect bag([2]).compare(bag([1, 1, 1, 1])) == 1
+  expect bag([0, 2]).compare(bag([2])) == 1
+  expect bag([0]).compare(bag([])) == 1
+}
+
 test "bags compare by their items, largest first" (a: List<Digit>, b: List<Digit>) {
   expect bag(a).is_less_than(bag(b)) == (a.sorted().reversed() < b.sorted().reversed())
 }

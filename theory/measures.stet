@@ -19,6 +19,19 @@ pub proof fn first_difference_decides(a: [Int], b: [Int], at: Int) {
   if at > 0 { first_difference_decides(a[1..], b[1..], at - 1) }
 }
 
+pub spec fn is_smaller_tuple(a: [Int], b: [Int]) -> Bool {
+  if a.size == 0 or b.size == 0 { return false }
+  if a[0] == b[0] { is_smaller_tuple(a[1..], b[1..]) } else { a[0] < b[0] }
+}
+
+pub proof fn tuple_order_is_exact(a: [Int], b: [Int]) {
+  require a.size == b.size, every part in a { part >= 0 }, every part in b { part >= 0 }
+  claim is_less(tuple_form(a), tuple_form(b)) == is_smaller_tuple(a, b)
+  claim (tuple_form(a) == tuple_form(b)) == (a == b)
+
+  if a.size > 0 { tuple_order_is_exact(a[1..], b[1..]) }
+}
+
 // The natural sum of w^item for each item.
 pub spec fn bag_form(items: [Form]) -> Form {
   if items.size == 0 { :zero } else { merged(omega_to(items[0]), bag_form(items[1..])) }
@@ -55,6 +68,38 @@ pub proof fn bag_ignores_order(a: [Form], b: [Form]) {
   bag_counts(a)
   bag_counts(b)
   if is_permutation(a, b) { natural.coefficients_decide(bag_form(a), bag_form(b)) }
+}
+
+// The multiset order: a has fewer of the largest item that the two don't have equally often.
+pub spec fn is_smaller_bag(a: [Form], b: [Form]) -> Bool {
+  any item in b { has_fewer_at(a, b, item) }
+}
+
+pub spec fn has_fewer_at(a: [Form], b: [Form], item: Form) -> Bool {
+  a.count_of(item) < b.count_of(item) and every other in a + b {
+    if is_less(item, other) { a.count_of(other) == b.count_of(other) }
+  }
+}
+
+pub proof fn bag_order_is_exact(a: [Form], b: [Form]) {
+  require every item in a + b { is_normal(item) }
+  claim is_less(bag_form(a), bag_form(b)) == is_smaller_bag(a, b)
+
+  bag_counts(a)
+  bag_counts(b)
+  if is_less(bag_form(a), bag_form(b)) {
+    natural.smaller_has_fewer(bag_form(a), bag_form(b))
+    highest = natural.highest_difference(bag_form(a), bag_form(b))
+    prove b.has(highest) and has_fewer_at(a, b, highest)
+  } else if b.first_where(item => has_fewer_at(a, b, item)) is some(item) {
+    prove every other: Form {
+      if is_less(item, other) { a.count_of(other) == b.count_of(other) }
+    } by {
+      cases (a + b).has(other)
+    }
+
+    natural.fewer_is_smaller(bag_form(a), bag_form(b), item)
+  }
 }
 
 // Replacing an item by any number of smaller ones lowers a bag.
