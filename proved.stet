@@ -9,6 +9,7 @@ import ./theory/natural
 import ./theory/powers
 import ./theory/products
 import ./theory/reading
+import ./theory/shapes
 import ./theory/sizes
 import ./theory/sums
 
@@ -251,6 +252,18 @@ pub fn replacing_an_item_lowers_a_bag(
   after = others + smaller
   before = others + [item]
   from_bag(after).is_less_than(from_bag(before))
+}
+
+// A tree's ordinal falls, stays level or rises exactly when its shape does.
+pub fn trees_compare_exactly(a: Tree, b: Tree) -> Int {
+  claim (result < 0) == shapes.is_smaller_tree(a, b)
+  claim (result == 0) == shapes.is_same_shape(a, b)
+  claim (result > 0) == shapes.is_smaller_tree(b, a)
+
+  proof shapes.shape_decides_form(a, b)
+  proof shapes.tree_order_is_exact(a, b)
+  proof shapes.tree_order_is_exact(b, a)
+  compared(from_tree(a), from_tree(b))
 }
 
 pub fn pruning_lowers_a_tree(after: Tree, before: Tree) -> Bool {

@@ -33,7 +33,7 @@ spec fn is_pruned_at(after: Tree, before: Tree, at: Int) -> Bool {
     and every child in after.children[at..end] { is_pruned(child, before.children[at]) }
 }
 
-proof fn tree_is_normal(tree: Tree) {
+pub proof fn tree_is_normal(tree: Tree) {
   claim is_normal(tree_form(tree))
 
   prove every child in tree.children { is_normal(tree_form(child)) } by { tree_is_normal(child) }

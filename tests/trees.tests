@@ -10,6 +10,14 @@ test "small trees have their usual ordinals" {
   expect from_tree(node([leaf, node([leaf, leaf]), node([node([leaf])])])) == parse("w^w + w^2 + 1")
 }
 
+test "reordering a tree leaves it level, and deepening it raises it, even if it loses nodes" {
+  leaf = Tree {}
+  twig = node([leaf])
+  tree = from_tree(node([leaf, node([leaf, twig])]))
+  expect from_tree(node([node([twig, leaf]), leaf])).compare(tree) == 0
+  expect from_tree(node([node([node([twig])])])).compare(tree) == 1
+}
+
 // Puts each node's children in order, which leaves only the tree's shape.
 fn shape(tree: Tree) -> Plain { of_powers(tree.children.map(child => shape(child))) }
 
