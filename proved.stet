@@ -4,6 +4,7 @@
 import system
 import ./ordinals { Ordinal, Tree, check_descent, forms_of, from_bag, from_tree, from_tuple }
 import ./theory/forms
+import ./theory/limits { precedes }
 import ./theory/measures
 import ./theory/natural
 import ./theory/powers
@@ -172,6 +173,69 @@ pub fn powers_keep_order(a: Ordinal, b: Ordinal, c: Ordinal) -> Bool {
   proof forms.order_is_total(b.form(), c.form())
   proof forms.order_is_total(powers.raised(a.form(), b.form()), powers.raised(a.form(), c.form()))
   a.pow(b).compare(a.pow(c)) == b.compare(c)
+}
+
+// The laws from here to the natural sum's complete the textbook definitions of the arithmetic,
+// which don't mention normal forms. So a slip that the code shared with its formula would break
+// one.
+pub fn first_sums_and_products(a: Ordinal) -> Bool {
+  claim result
+
+  are_equal(a.add(Ordinal.zero()), a)
+    and a.mul(Ordinal.zero()).is_zero()
+    and are_equal(a.mul(Ordinal.one()), a)
+}
+
+// These are the cases that the laws about keeping order leave out.
+pub fn zero_and_one_never_grow(b: Ordinal) -> Bool {
+  claim succeeds and result
+
+  Ordinal.zero().mul(b).is_zero()
+    and (b.is_zero() or Ordinal.zero().pow(b).is_zero())
+    and are_equal(Ordinal.one().pow(b), Ordinal.one())
+}
+
+pub fn adding_one_gives_the_next(a: Ordinal, b: Ordinal) -> Bool {
+  claim result
+
+  proof limits.nothing_comes_before_next(a.form(), b.form())
+  next = a.add(Ordinal.one())
+  a.is_less_than(next) and not next.is_limit() and (not a.is_less_than(b) or next.compare(b) <= 0)
+}
+
+pub proof fn only_zero_and_limits_follow_nothing(a: Ordinal) {
+  require not a.is_zero(), not a.is_limit()
+  claim any b: forms.Form { forms.is_normal(b) and limits.next(b) == a.form() }
+
+  limits.has_previous(a.form())
+}
+
+// Whatever is below the answer at a limit is passed on the way to that limit.
+pub proof fn sums_are_continuous(a: Ordinal, limit: Ordinal, c: Ordinal) {
+  require limit.is_limit(), c.is_less_than(a.add(limit))
+  claim any b: forms.Form {
+    precedes(b, limit.form()) and forms.is_less(c.form(), sums.plus(a.form(), b))
+  }
+
+  limits.plus_is_continuous(a.form(), limit.form(), c.form())
+}
+
+pub proof fn products_are_continuous(a: Ordinal, limit: Ordinal, c: Ordinal) {
+  require limit.is_limit(), c.is_less_than(a.mul(limit))
+  claim any b: forms.Form {
+    precedes(b, limit.form()) and forms.is_less(c.form(), products.times(a.form(), b))
+  }
+
+  limits.times_is_continuous(a.form(), limit.form(), c.form())
+}
+
+pub proof fn powers_are_continuous(a: Ordinal, limit: Ordinal, c: Ordinal) {
+  require limit.is_limit(), a.pow(limit) returns answer and c.is_less_than(answer)
+  claim any b: forms.Form {
+    precedes(b, limit.form()) and forms.is_less(c.form(), powers.raised(a.form(), b))
+  }
+
+  limits.raised_is_continuous(a.form(), limit.form(), c.form())
 }
 
 pub fn natural_sum_ignores_order(a: Ordinal, b: Ordinal, c: Ordinal) -> Bool {

@@ -83,7 +83,7 @@ pub proof fn quotient_is_unique(b: Form, q: Form, r: Form) {
 }
 
 // If high is low + gap, then b*high is b*low + b*gap, and b*gap is more than any remainder.
-proof fn quotient_outweighs_remainder(b: Form, low: Form, r: Form, high: Form, s: Form) {
+pub proof fn quotient_outweighs_remainder(b: Form, low: Form, r: Form, high: Form, s: Form) {
   require is_normal(b), is_normal(low), is_normal(r), is_normal(high), is_normal(s)
   require is_less(r, b), is_less(low, high)
   claim is_less(plus(times(b, low), r), plus(times(b, high), s))

@@ -73,7 +73,7 @@ pub proof fn repeated_limit(a: Form, e: Form, n: Int) {
   if repeated(a, n) is :term(g, c, rest) { limit_sees_first_exponent(g, c, rest, a) }
 }
 
-proof fn first_exponent_of_repeated(a: Form, e: Form, n: Int) {
+pub proof fn first_exponent_of_repeated(a: Form, e: Form, n: Int) {
   require is_normal(a), a is :term(first, _, _) and first == e, n >= 0
   claim repeated(a, n) is :term(g, _, _) and g == times(e, finite(n))
 
@@ -153,15 +153,15 @@ pub proof fn first_power(a: Form) {
   claim raised(a, one()) == a
 }
 
-proof fn raised_in_parts(a: Form, b: Form) {
+pub proof fn raised_in_parts(a: Form, b: Form) {
   require is_less(one(), a)
   claim raised(a, b) == times(limit_power(a, omegas(b)), repeated(a, units(b)))
 }
 
 // w*q + n
-spec fn from_parts(q: Form, n: Int) -> Form { plus(times(omega(), q), finite(n)) }
+pub spec fn from_parts(q: Form, n: Int) -> Form { plus(times(omega(), q), finite(n)) }
 
-proof fn parts_rebuild(b: Form) {
+pub proof fn parts_rebuild(b: Form) {
   require is_normal(b)
   claim is_normal(omegas(b)) and units(b) >= 0 and from_parts(omegas(b), units(b)) == b
 
@@ -187,7 +187,7 @@ proof fn finite_term_of_parts(q: Form, n: Int) {
   if q is :term(_, _, rest) { finite_term_of_parts(rest, n) }
 }
 
-proof fn below_omega_is_finite(a: Form) {
+pub proof fn below_omega_is_finite(a: Form) {
   require is_normal(a), is_less(a, omega())
   claim a == :zero or (a is :term(_, n, _) and a == finite(n))
 }
@@ -236,7 +236,7 @@ proof fn product_of_parts(a: Form, p: Form, m: Int, q: Form, n: Int) {
   products.times_distributes(limit_exponent(a), p, q)
 }
 
-proof fn limit_power_is_normal(a: Form, q: Form) {
+pub proof fn limit_power_is_normal(a: Form, q: Form) {
   require is_normal(a), is_normal(q)
   claim is_normal(limit_exponent(a)) and is_normal(limit_power(a, q))
 
