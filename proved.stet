@@ -151,7 +151,6 @@ pub fn first_powers(a: Ordinal) -> Bool {
   claim if succeeds { result }
   claim if sizes.fits(a.form(), Size.max_items()) { succeeds }
 
-  proof sizes.size_of_power(a.form(), forms.one(), Size.max_items())
   proof powers.first_power(a.form())
   are_equal(a.pow(Ordinal.zero()), Ordinal.one()) and are_equal(a.pow(Ordinal.one()), a)
 }
@@ -169,7 +168,6 @@ pub fn powers_keep_order(a: Ordinal, b: Ordinal, c: Ordinal) -> Bool {
 
   if not Ordinal.one().is_less_than(a) { return true }
   proof powers.raised_keeps_order(a.form(), b.form(), c.form())
-  proof powers.raised_keeps_order(a.form(), c.form(), b.form())
   proof forms.order_is_total(b.form(), c.form())
   proof forms.order_is_total(powers.raised(a.form(), b.form()), powers.raised(a.form(), c.form()))
   a.pow(b).compare(a.pow(c)) == b.compare(c)
@@ -292,7 +290,6 @@ pub fn bags_compare_exactly(a: [Ordinal], b: [Ordinal]) -> Int {
   claim (result > 0) == measures.is_smaller_bag(forms_of(b), forms_of(a))
 
   proof measures.bag_order_is_exact(forms_of(a), forms_of(b))
-  proof measures.bag_order_is_exact(forms_of(b), forms_of(a))
   compared(from_bag(a), from_bag(b))
 }
 
@@ -326,7 +323,6 @@ pub fn trees_compare_exactly(a: Tree, b: Tree) -> Int {
 
   proof shapes.shape_decides_form(a, b)
   proof shapes.tree_order_is_exact(a, b)
-  proof shapes.tree_order_is_exact(b, a)
   compared(from_tree(a), from_tree(b))
 }
 

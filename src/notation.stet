@@ -41,7 +41,6 @@ pub Ordinal is Shown, FromText {
 fn write_sum(edit out: Text, ordinal: Ordinal) {
   claim out == old out + written(ordinal.form())
 
-  proof ordinal.split_at(0)
   if ordinal.is_zero() { out.add("0") }
   for at, term in ordinal.terms() {
     invariant if at == 0 and not ordinal.is_zero() {
@@ -50,7 +49,6 @@ fn write_sum(edit out: Text, ordinal: Ordinal) {
       out + written_rest(ordinal.tail(at)) == old out + written(ordinal.form())
     }
 
-    proof ordinal.split_at(at)
     if at > 0 { out.add(" + ") }
     write_term(edit out, term)
   }

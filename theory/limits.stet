@@ -72,7 +72,6 @@ pub proof fn plus_is_continuous(a: Form, limit: Form, c: Form) {
     sums.plus_keeps_order(a, gap, limit)
     nothing_comes_before_next(gap, limit)
     sums.plus_is_normal(gap, one())
-    sums.plus_keeps_order(a, gap, next(gap))
   }
 }
 
@@ -113,11 +112,8 @@ pub proof fn raised_is_continuous(a: Form, limit: Form, c: Form) {
   claim precedes(exponent_past(a, c), limit) and is_less(c, raised(a, exponent_past(a, c)))
 
   if c is :term(g, k, rest) {
-    prove is_less(one(), a)
     step = limit_exponent(a)
     raised_to_limit(a, limit)
-    powers.limit_power_is_normal(a, omegas(limit))
-    prove is_less(g, times(step, omegas(limit)))
     dividing_below(step, omegas(limit), g)
     p = quotient_of(g, step)
     r = remainder_of(g, step)
@@ -134,14 +130,6 @@ proof fn raised_to_limit(a: Form, limit: Form) {
   claim raised(a, limit) == omega_to(times(limit_exponent(a), omegas(limit)))
 
   powers.parts_rebuild(limit)
-  if units(limit) > 0 { ends_in_units(times(omega(), omegas(limit)), units(limit)) }
-}
-
-proof fn ends_in_units(a: Form, n: Int) {
-  require n > 0
-  claim not is_limit(plus(a, finite(n)))
-
-  if a is :term(_, _, rest) { ends_in_units(rest, n) }
 }
 
 proof fn raised_to_parts(a: Form, p: Form, n: Int) {
@@ -152,7 +140,6 @@ proof fn raised_to_parts(a: Form, p: Form, n: Int) {
   times_is_normal(omega(), p)
   sums.plus_is_normal(times(omega(), p), finite(n))
   division.quotient_is_unique(omega(), p, finite(n))
-  powers.raised_in_parts(a, from_parts(p, n))
 }
 
 proof fn copies_pass(a: Form, shift: Form, r: Form, k: Int, rest: Form) {
@@ -169,9 +156,7 @@ proof fn copies_pass(a: Form, shift: Form, r: Form, k: Int, rest: Form) {
   } else if a is :term(e, _, _) {
     times_is_continuous(e, omega(), r)
     powers.below_omega_is_finite(factor_past(e, r))
-    prove factor_past(e, r) == finite(n) and n > 0
     powers.first_exponent_of_repeated(a, e, n)
-    times_is_normal(e, finite(n))
     sums.plus_keeps_order(shift, r, times(e, finite(n)))
   }
 }

@@ -92,12 +92,6 @@ pub proof fn bag_order_is_exact(a: [Form], b: [Form]) {
     highest = natural.highest_difference(bag_form(a), bag_form(b))
     prove b.has(highest) and has_fewer_at(a, b, highest)
   } else if b.first_where(item => has_fewer_at(a, b, item)) is some(item) {
-    prove every other: Form {
-      if is_less(item, other) { a.count_of(other) == b.count_of(other) }
-    } by {
-      cases (a + b).has(other)
-    }
-
     natural.fewer_is_smaller(bag_form(a), bag_form(b), item)
   }
 }

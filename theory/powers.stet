@@ -92,7 +92,6 @@ pub proof fn exponents_add(a: Form, b: Form, c: Form) {
   claim raised(a, plus(b, c)) == times(raised(a, b), raised(a, c))
 
   if is_less(one(), a) {
-    raised_in_parts(a, b)
     parts_rebuild(b)
     parts_rebuild(c)
     parts_of_sum(omegas(b), units(b), omegas(c), units(c))
@@ -113,8 +112,9 @@ pub proof fn raised_keeps_order(a: Form, b: Form, c: Form) {
     sums.plus_undoes_minus(c, b)
     exponents_add(a, b, gap)
     raised_is_above_one(a, b)
+
+    // So multiplying by a^gap goes higher.
     raised_is_above_one(a, gap)
-    one_changes_nothing(raised(a, b))
     products.times_keeps_order(raised(a, b), one(), raised(a, gap))
   }
 }
@@ -128,7 +128,6 @@ proof fn raised_is_above_one(a: Form, b: Form) {
   repeated_is_normal(a, units(b))
   repeated_is_above_one(a, units(b))
   times_is_normal(limit_power(a, omegas(b)), repeated(a, units(b)))
-  prove omegas(b) == :zero or is_less(one(), limit_power(a, omegas(b)))
   product_is_above_one(limit_power(a, omegas(b)), repeated(a, units(b)))
 }
 
@@ -136,11 +135,7 @@ proof fn repeated_is_above_one(a: Form, n: Int) {
   require is_normal(a), is_less(one(), a)
   claim n <= 0 or is_less(one(), repeated(a, n))
 
-  if n > 0 {
-    repeated_is_above_one(a, n - 1)
-    repeated_is_normal(a, n - 1)
-    product_is_above_one(a, repeated(a, n - 1))
-  }
+  if n > 0 { repeated_is_above_one(a, n - 1) }
 }
 
 proof fn product_is_above_one(a: Form, b: Form) {
@@ -151,11 +146,6 @@ proof fn product_is_above_one(a: Form, b: Form) {
 pub proof fn first_power(a: Form) {
   require is_normal(a)
   claim raised(a, one()) == a
-}
-
-pub proof fn raised_in_parts(a: Form, b: Form) {
-  require is_less(one(), a)
-  claim raised(a, b) == times(limit_power(a, omegas(b)), repeated(a, units(b)))
 }
 
 // w*q + n
@@ -236,7 +226,7 @@ proof fn product_of_parts(a: Form, p: Form, m: Int, q: Form, n: Int) {
   products.times_distributes(limit_exponent(a), p, q)
 }
 
-pub proof fn limit_power_is_normal(a: Form, q: Form) {
+proof fn limit_power_is_normal(a: Form, q: Form) {
   require is_normal(a), is_normal(q)
   claim is_normal(limit_exponent(a)) and is_normal(limit_power(a, q))
 

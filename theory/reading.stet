@@ -121,7 +121,6 @@ pub proof fn reading_undoes_writing(a: Form, levels: Int) {
   claim if nesting(a) <= levels { meaning(written(a), levels) == some(a) }
 
   if nesting(a) <= levels { sum_reads_back(a, [], levels, none) }
-  written_is_trimmed(a, [])
 }
 
 pub proof fn nesting_fits_in_text(a: Form) {
@@ -156,21 +155,15 @@ proof fn sum_reads_back(a: Form, rest: [u8], levels: Int, bound: Form?) {
   claim read_sum(written(a) + rest, levels, bound) == some(Reading { form: a, rest })
   decreases (max(levels, 0), 2, written(a).size)
 
-  prove trimmed(rest) == rest
-
   if a is :term(e, c, others) {
     next = written_rest(others) + rest
     prove written(a) + rest == written_term(e, c) + next
     term_reads_back(e, c, next, levels)
     if others != :zero {
-      written_is_trimmed(others, rest)
       prove next == " + " + (written(others) + rest)
       plus_reads_back(written(others) + rest)
       sum_reads_back(others, rest, levels, some(e))
     }
-  } else {
-    prove written(a) == written_term(:zero, 0)
-    term_reads_back(:zero, 0, rest, levels)
   }
 }
 
@@ -180,11 +173,8 @@ proof fn term_reads_back(e: Form, c: Int, rest: [u8], levels: Int) {
     == some(TermReading { exponent: e, coefficient: c, rest: trimmed(rest) })
   decreases (max(levels, 0), 1, 0)
 
-  if e == :zero {
-    number_reads_back(c, rest)
-  } else {
+  if e != :zero {
     next = written_coefficient(c) + rest
-    prove written_term(e, c) + rest == "w" + (written_exponent(e) + next)
     token_reads_back("w", written_exponent(e) + next)
     exponent_reads_back(e, next, levels)
     coefficient_reads_back(c, rest)
@@ -201,7 +191,7 @@ proof fn exponent_reads_back(e: Form, rest: [u8], levels: Int) {
   decreases (max(levels, 0), 0, 0)
 
   if e == one() {
-    prove text == rest
+    // Nothing was written, and what follows can't be taken for an exponent.
     prove after(trimmed(rest), "^") is none
   } else if is_bare(e) {
     prove trimmed(text) == "^" + (written(e) + rest)
@@ -232,11 +222,7 @@ proof fn coefficient_reads_back(c: Int, rest: [u8]) {
   claim read_coefficient(trimmed(written_coefficient(c) + rest))
     == some(NumberReading { value: c, rest: trimmed(rest) })
 
-  if c != 1 {
-    prove trimmed(written_coefficient(c) + rest) == "*" + (written_number(c) + rest)
-    token_reads_back("*", written_number(c) + rest)
-    number_reads_back(c, rest)
-  }
+  if c != 1 { number_reads_back(c, rest) }
 }
 
 proof fn number_reads_back(n: Int, rest: [u8]) {
@@ -246,17 +232,11 @@ proof fn number_reads_back(n: Int, rest: [u8]) {
 
   claim read_number(text) == some(NumberReading { value: n, rest: trimmed(rest) })
   claim trimmed(text) == text and '0' <= text[0] <= '9'
-
-  number_reads_back_at(text, 0, n)
 }
 
 proof fn plus_reads_back(rest: [u8]) {
   require trimmed(rest) == rest
   claim after(trimmed(" + " + rest), "+") == some(rest)
-
-  prove trimmed(" + " + rest) == "+" + (" " + rest)
-
-  token_reads_back("+", " " + rest)
 }
 
 proof fn token_reads_back(token: [u8], rest: [u8]) {
@@ -265,6 +245,4 @@ proof fn token_reads_back(token: [u8], rest: [u8]) {
 
 proof fn written_is_trimmed(a: Form, rest: [u8]) {
   claim trimmed(written(a) + rest) == written(a) + rest
-
-  prove written(a).size > 0 and written(a)[0] is '0'..='9' | 'w'
 }

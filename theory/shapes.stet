@@ -51,7 +51,6 @@ pub proof fn shape_decides_form(a: Tree, b: Tree) {
   ours = tree_forms(a.children)
   theirs = tree_forms(b.children)
   children_are_normal(a)
-  children_are_normal(b)
   measures.bag_ignores_order(ours, theirs)
   both = a.children + b.children
   prove every child in both {
@@ -59,15 +58,13 @@ pub proof fn shape_decides_form(a: Tree, b: Tree) {
       and copies(b.children, child) == theirs.count_of(tree_form(child))
   } by {
     counting_copies(a.children, child)
-    counting_copies(b.children, child)
+    counting_copies(b.children, child)  // Counting shapes is counting ordinals, in both trees.
   }
 
   if is_same_shape(a, b) {
     prove every at, form in ours + theirs {
       form == tree_form(both[at]) and ours.count_of(form) == theirs.count_of(form)
     }
-
-    prove is_permutation(ours, theirs)
   }
 }
 
@@ -78,7 +75,6 @@ proof fn counting_copies(trees: [Tree], shape: Tree) {
   if trees.size > 0 {
     shape_decides_form(trees[0], shape)
     counting_copies(trees[1..], shape)
-    prove tree_forms(trees) == [tree_form(trees[0])] + tree_forms(trees[1..])
   }
 }
 

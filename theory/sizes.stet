@@ -44,22 +44,17 @@ pub proof fn size_of_power(a: Form, b: Form, max_size: Int) {
     leading_bits(raised(a, b)) < 2 * max_size
   }
 
-  prove bit_size(1) == 1
-
   if is_less(one(), a) and b != :zero {
     n = units(b)
     powers.units_are_the_finite_term(b)
     repeated_is_normal(a, n)
     shifting_keeps_size(times(powers.limit_exponent(a), powers.omegas(b)), repeated(a, n))
     if a is :term(:zero, c, _) {
-      prove a == finite(c) and c >= 2
       repeated_number(c, n)
       bits_of_power(c, n)
     } else {
       terms_of_repeated(a, n)
     }
-  } else {
-    prove raised(a, b) == :zero or raised(a, b) == one()
   }
 }
 
@@ -109,10 +104,7 @@ proof fn bits_of_power(c: Int, n: Int) {
   bits = bit_size(c) - 1
   big.bit_size_lower_bound(c)
   big.bit_size_upper_bound(c)
-  prove bits >= 1
-  big.power_of_two_is_monotonic(bits + 1, 2 * bits)
   power_is_between(c, bits, n)
-  big.bit_size_upper_bound(power(c, n))
   if bit_size(power(c, n)) <= least { big.power_of_two_is_monotonic(bit_size(power(c, n)), least) }
   big.bit_size_at_most(power(c, n), 2 * least + 1)
 }
