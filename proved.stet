@@ -157,6 +157,10 @@ pub fn first_powers(a: Ordinal) -> Bool {
 
 pub fn exponents_add(a: Ordinal, b: Ordinal, c: Ordinal) -> Bool {
   claim if succeeds { result }
+  claim fails
+    == (is_refused(a, b.form())
+      or is_refused(a, c.form())
+      or is_refused(a, sums.plus(b.form(), c.form())))
 
   proof powers.exponents_add(a.form(), b.form(), c.form())
   are_equal(a.pow(b.add(c)), a.pow(b).mul(a.pow(c)))
@@ -165,6 +169,7 @@ pub fn exponents_add(a: Ordinal, b: Ordinal, c: Ordinal) -> Bool {
 // Progress in an exponent is never lost or made up, unless the base is 0 or 1.
 pub fn powers_keep_order(a: Ordinal, b: Ordinal, c: Ordinal) -> Bool {
   claim if succeeds { result }
+  claim fails == (is_refused(a, b.form()) or is_refused(a, c.form()))
 
   if not Ordinal.one().is_less_than(a) { return true }
   proof powers.raised_keeps_order(a.form(), b.form(), c.form())
@@ -259,6 +264,7 @@ pub fn natural_sum_keeps_order(a: Ordinal, b: Ordinal, c: Ordinal) -> Bool {
 pub fn tuples_keep_order(a: [Int], b: [Int], at: Size) -> Bool {
   require a.size == b.size, at < a.size, a[..at] == b[..at], 0 <= a[at] < b[at]
   claim if succeeds { result }
+  claim fails == (a.any(part => part < 0) or b.any(part => part < 0))
 
   proof measures.first_difference_decides(a, b, at)
   from_tuple(a).is_less_than(from_tuple(b))
@@ -352,6 +358,10 @@ proof fn later_is_less(run: [Ordinal], earlier: Int, later: Int) {
     later_is_less(run, earlier, later - 1)
     forms.order_is_transitive(run[later].form(), run[later - 1].form(), run[earlier].form())
   }
+}
+
+spec fn is_refused(base: Ordinal, exponent: forms.Form) -> Bool {
+  sizes.is_too_large(base.form(), exponent, Size.max_items())
 }
 
 fn are_equal(a: Ordinal, b: Ordinal) -> Bool {
