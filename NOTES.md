@@ -6,6 +6,7 @@ SPEC.md is a short brief. These are the choices that were made where it's silent
 - **Which side does division work on?** "The divisor times the quotient plus the remainder" is read in that order, which is left division. The other side doesn't always have an answer.
 - **Which ordinal is a tree?** A leaf is 0, and any other node is the bag of its children, as in the hydra game. Labels and the order of children don't count.
 - **Should `parse` do arithmetic?** It doesn't. It refuses `1 + w` and `w + w`, because adding up terms that are out of order would silently drop some.
+- **Should reading bytes limit depth?** It doesn't, so that whatever was saved reads back. The cost is that forged bytes with a million levels panic on the stack, where JSON would refuse them.
 - **How are steps numbered?** From 1: step n leads from `run[n - 1]` to `run[n]`.
 
 ## Rules that must always hold
@@ -21,7 +22,7 @@ SPEC.md is a short brief. These are the choices that were made where it's silent
 - The written form is ASCII. It leaves out `^1` and `*1`, and puts an exponent in parentheses unless it's a number or `w`.
 - `parse` also accepts `ω`, `·`, any spacing, leading zeros, `^0`, `^1`, `*1`, terms that are 0, and `w^w^2` for `w^(w^2)`.
 - 0^0 is 1.
-- `max_size` only counts what a power's finite part multiplies out: terms for an infinite base that isn't a limit, and bits for a finite one, which is rounded down to a power of 2.
+- `max_size` only counts what a power's finite part multiplies out: terms for an infinite base that isn't a limit, and bits for a finite one, which is rounded down to a power of 2. A power that's 0 or 1 is never refused, and a `max_size` of 0 refuses all others.
 - A shorter tuple is measured as if it had zeros in front.
 - A run with fewer than two ordinals passes the descent check, and a run needn't end at 0.
 - A step that a `Descent` refuses changes nothing, and isn't counted.

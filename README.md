@@ -26,7 +26,7 @@ For a longer tour, with a buggy retry and a hydra, run `stet run demo/main.stet`
 | Call | What it does |
 |-|-|
 | `Ordinal.zero()`, `one()`, `omega()`, `from_int(n)`, `from_nat(n)`, `omega_to(a)` | Make an ordinal. Coefficients are `big.Nat`s, so nothing overflows. |
-| `"{a}"`, `parse(text)` | Write and read the normal form. JSON holds the same text. |
+| `"{a}"`, `parse(text)` | Write and read the normal form. JSON and bytes hold the same text. |
 | `a == b`, `a.is_less_than(b)`, `a.compare(b)` | Compare. An ordinal can also be a Map's key. |
 | `a.terms()`, `is_zero()`, `is_finite()`, `is_limit()`, `to_int()`, `to_nat()` | Look inside. |
 | `a.add(b)`, `a.mul(b)`, `a.pow(b)` | Order matters: `1 + w`, `2*w` and `2^w` are all `w`. |
@@ -40,24 +40,41 @@ For a longer tour, with a buggy retry and a hydra, run `stet run demo/main.stet`
 | `Descent.new(start)`, `step_to(next)` | The same check, made while the process runs. |
 
 ## Sizes
-- `pow` fails with `TooLarge` for an answer that no list could hold, such as `2^(2^64)`. A smaller one can still fill your memory, so pass `max_size` if the exponent comes from outside.
-- `parse` refuses exponents that are nested over 1,000 deep, unless you pass a larger `max_depth`. Reading JSON always has that limit. Limit the length of outside text yourself.
+- `pow` fails with `TooLarge` for an answer that's far too large to hold, such as `2^(2^64)`. A smaller one can still fill your memory, so pass `max_size` if the exponent comes from outside.
+- `parse` refuses exponents that are nested over 1,000 deep, unless you pass a larger `max_depth`. Reading JSON always has that limit, so save a deeper ordinal as bytes. Limit the length of outside text yourself.
+- Reading bytes has no limit on depth, so forged bytes can overflow the stack. Take ordinals from strangers as text or JSON.
 - Trees and exponents are walked by recursion. A native program has stack for 100,000 levels, and panics somewhere above that.
 
 ## What's proved
-These hold for every call that returns. The laws are in proved.stet, and the mathematics behind them is in theory/.
+These hold for every call that returns, so they don't rule out running out of stack or memory. They assume the claims of Stet's own libraries. The laws are in proved.stet, and the mathematics behind them is in theory/.
+
+**Order and text**
 - Every ordinal is in normal form. Any two compare in exactly one way, comparison is transitive, and it agrees with `==`.
+- Two ordinals have the same text exactly when they're equal. `parse` reads that text back, if it's within `max_depth`. So does the reader that JSON uses, up to 1,000 levels, and the one for saved bytes, at any depth.
+- `parse` accepts just the texts that the grammar in theory/reading.stet does, with the same meaning.
+- `to_int` gives the ordinal's exact value, and gives none only for one that's above the largest Int.
+
+**Arithmetic**
+- Sums, products and powers meet their textbook definitions: at 0, at `b + 1`, and at a limit, where the answer is the least bound of those on the way there.
 - Sums and products are associative, and `a*(b + c)` is `a*b + a*c`. If `b < c`, then `a + b < a + c`, and `a*b < a*c` unless `a` is 0. Adding undoes subtracting.
-- Where `pow` gives an answer, `a^0` is 1, `a^1` is `a`, and `a^(b + c)` is `a^b * a^c`.
+- `pow` only refuses a power that really has more than `max_size` terms, or a first coefficient of more than that many bits. With a positive `max_size`, a power that it gives has at most that many terms, or no more than its base if that's a limit. A finite base's power has fewer than twice that many bits in its coefficient.
+- Where `pow` gives an answer, `a^0` is 1, `a^1` is `a`, and `a^(b + c)` is `a^b * a^c`. If `a` is above 1, then `a^b` and `a^c` compare just as `b` and `c` do.
 - Any ordinal can be divided by any but 0. The divisor times the quotient plus the remainder is the dividend, and the remainder is less than the divisor.
 - The natural sum ignores order and grouping, and falls when either part does.
-- Tuples of one length are ordered by their first difference. Two bags get the same ordinal exactly when they have the same items, in any order, and replacing an item by any number of smaller ones lowers a bag. Removing a subtree lowers a tree, even if the branches that lost it are then copied.
+
+**Measures**
+- The ordinal of a tuple, a bag or a tree falls, stays level or rises exactly when that value does, in these orders:
+  - Tuples of one length compare by their first difference, and a leading zero changes nothing. Only a tuple with a negative part is refused, and the first such part is named.
+  - Two bags are level if they have the same items, in any order. Otherwise, take the largest item that they don't have equally often. The bag with fewer of it is smaller.
+  - Trees compare as the bags of their children do.
+- Replacing an item by any number of smaller ones lowers a bag. Removing a subtree lowers a tree, even if the branches that lost it are then copied.
 - A descent check passes exactly the runs that fall at every step, and otherwise names the first step that doesn't. A run that repeats an ordinal never passes.
 
 ## What's only tested
-- That each ordinal has its own written form, which reads back, and the wording of failures.
-- When `pow` fails with `TooLarge`.
-- That the arithmetic meets its definitions at limits, and that order, sums, products, division, bags and trees agree with a slow, plain model.
-- Large inputs: 200,000 terms or digits, and 10,000 levels.
+- The whole trip through JSON or bytes. The proofs stop at the text that those formats are given and hand back.
+- That the written form is the usual notation, and that other spellings, such as `ω^2·3`, mean what they should. The proofs only hold the code to the rules in theory/.
+- The wording of failures, and where a `ParseError` points.
+- That order, sums, natural sums, products, powers, division, bags and trees agree with a slow, plain model.
+- Large inputs: 200,000 terms or digits, and 10,000 levels. Nothing is proved about time.
 
 That no run of ordinals falls forever is a classical theorem, which isn't proved here. And a check only covers the run that it sees, so it doesn't prove that your process stops on other inputs.
