@@ -42,6 +42,11 @@ test "a power that nothing could hold is refused" {
     .pow(parse(each("", "w + ") + "18446744073709551616")) fails TooLarge { .. }
 }
 
+test "the failure names the limit" {
+  expect "{TooLarge { max_size: 10 }}"
+    == "the power needs more terms or bits than max_size, which is 10"
+}
+
 test "a limit can be raised to a very long number" {
   long = parse("1" + "0".repeat(200_000))
   expect Ordinal.omega().pow(long, max_size: 1) == Ordinal.omega_to(long)
