@@ -6,7 +6,7 @@ SPEC.md is a short brief. These are the choices that were made where it's silent
 - **Which side does division work on?** "The divisor times the quotient plus the remainder" is read in that order, which is left division. The other side doesn't always have an answer.
 - **Which ordinal is a tree?** A leaf is 0, and any other node is the bag of its children, as in the hydra game. Labels and the order of children don't count.
 - **Should `parse` do arithmetic?** It doesn't. It refuses `1 + w` and `w + w`, because adding up terms that are out of order would silently drop some.
-- **Should reading bytes limit depth?** It doesn't, so that whatever was saved reads back. The cost is that forged bytes with a million levels panic on the stack, where JSON would refuse them.
+- **Should reading bytes limit depth?** It doesn't, so that whatever was saved reads back. The cost is that forged bytes can hold an ordinal with a million levels, which JSON would refuse. Printing, comparing or hashing that panics on the stack, and so may reading it, if it's a key or has two such exponents.
 - **How are steps numbered?** From 1: step n leads from `run[n - 1]` to `run[n]`.
 
 ## Rules that must always hold
@@ -16,6 +16,7 @@ SPEC.md is a short brief. These are the choices that were made where it's silent
 4. The divisor times the quotient plus the remainder is exactly the dividend, and the remainder is less than the divisor.
 5. A tuple, a bag or a tree that gets smaller gets a smaller ordinal, and one that doesn't, doesn't.
 6. A descent check passes only a run that falls at every step, and otherwise names the first step that doesn't.
+7. An ordinal that was saved as bytes reads back.
 
 ## Other rules
 - The ordinals are those below epsilon-zero, which are the ones that nested sums of powers of `w` can write.

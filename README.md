@@ -42,8 +42,8 @@ For a longer tour, with a buggy retry and a hydra, run `stet run demo/main.stet`
 ## Sizes
 - `pow` fails with `TooLarge` for an answer that's far too large to hold, such as `2^(2^64)`. A smaller one can still fill your memory, so pass `max_size` if the exponent comes from outside.
 - `parse` refuses exponents that are nested over 1,000 deep, unless you pass a larger `max_depth`. Reading JSON always has that limit, so save a deeper ordinal as bytes. Limit the length of outside text yourself.
-- Reading bytes has no limit on depth, so forged bytes can overflow the stack. Take ordinals from strangers as text or JSON.
-- Trees and exponents are walked by recursion. A native program has stack for 100,000 levels, and panics somewhere above that.
+- Reading bytes has no limit on depth, so forged bytes can hold an ordinal that overflows the stack. Take ordinals from strangers as text or JSON.
+- Comparing, printing and `from_tree` recurse. A native program has stack for 100,000 levels, and panics somewhere above that.
 
 ## What's proved
 These hold for every call that returns, so they don't rule out running out of stack or memory. They assume the claims of Stet's own libraries. The laws are in proved.stet, and the mathematics behind them is in theory/.
@@ -75,6 +75,7 @@ These hold for every call that returns, so they don't rule out running out of st
 - That the written form is the usual notation, and that other spellings, such as `ω^2·3`, mean what they should. The proofs only hold the code to the rules in theory/.
 - The wording of failures, and where a `ParseError` points.
 - That order, sums, natural sums, products, powers, division, bags and trees agree with a slow, plain model.
+- That the deepest ordinal that there's stack to save reads back from bytes.
 - Large inputs: 200,000 terms or digits, and 10,000 levels. Nothing is proved about time.
 
 That no run of ordinals falls forever is a classical theorem, which isn't proved here. And a check only covers the run that it sees, so it doesn't prove that your process stops on other inputs.

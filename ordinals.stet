@@ -27,7 +27,7 @@ import ./theory/natural { merged }
 import ./theory/powers { raised, repeated }
 import ./theory/products { times }
 import ./theory/reading {
-  NumberReading, Reading, meaning, read_exponent, read_number, read_sum, read_term,
+  NumberReading, Reading, TermReading, meaning, read_exponent, read_number, read_sum, read_term,
 }
 import ./theory/sizes { is_too_large, term_count }
 import ./theory/sums { minus, plus }

@@ -18,8 +18,9 @@ data LostOrdinal { nesting: Nesting, levels: Size }
 
 fn Nesting.ordinal(self, levels: Size) -> Ordinal {
   one = Ordinal.one()
-  var ordinal = one
+  var ordinal = one, previous = one
   for _ in 0..levels {
+    previous = ordinal
     power = Ordinal.omega_to(ordinal)
     ordinal = match self {
       :alone | :twins => power
@@ -28,7 +29,7 @@ fn Nesting.ordinal(self, levels: Size) -> Ordinal {
     }
   }
 
-  if self is :twins { ordinal.add(Nesting.alone.ordinal(levels - 1)) } else { ordinal }
+  if self is :twins { ordinal.add(previous) } else { ordinal }
 }
 
 // Fails with a StopReport if the ordinal is too deep to save.

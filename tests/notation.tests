@@ -40,6 +40,8 @@ test "what isn't a normal form is refused, at the place where it goes wrong" {
     ("w*w", 3, "expected a number"),
     ("1 + w", 5, "each term needs a smaller exponent than the one before it"),
     ("w^(w + w)", 8, "each term needs a smaller exponent than the one before it"),
+    ("w^2 + w^(w^w + 1)*2", 7, "each term needs a smaller exponent than the one before it"),
+    ("w^w^(w + 1", 11, "expected `)`"),
   )
 
   expect parse(text) fails ordinals.ParseError { message, offset: column - 1, line: 1, column }
