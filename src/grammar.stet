@@ -128,14 +128,10 @@ proof fn reading_a_term(terms: [Term], term: Term, rest: [u8], levels: Int) {
   prove form_of(kept) == followed_by(terms, if is_kept { term.before(:zero) } else { :zero })
   prove if reading.after(rest, "+") is none and whole is some(sum) {
     sum.form == followed_by(terms, if is_kept { term.before(:zero) } else { :zero })
-  } by {
-    unfold sum_from(terms, term.reading(rest), levels) 1
   }
 
   prove last_exponent(terms + [term]) == some(term.exponent.form())
   prove every others: Form {
     followed_by(terms + [term], others) == followed_by(terms, term.before(others))
-  } by {
-    pushing(terms, term, others)
   }
 }

@@ -93,7 +93,6 @@ pub fn parse(text: Str, max_depth: Size = default_max_depth) -> Ordinal fails Pa
   var reader = Reader { input: scan.new(text), max_depth, open: [] }
   var next = Next.term(Sum { terms: [] })
   loop {
-    invariant reader.max_depth == max_depth
     invariant reader.outcome(next) == read_sum(reading.trimmed(text), max_depth, none)
     invariant if next is :exponent { reader.open.size > 0 }
     decreases (reader.input.remaining(), reader.open.size, if next is :close(_) { 0 } else { 1 })
