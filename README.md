@@ -76,6 +76,6 @@ These hold for every call that returns, so they don't rule out running out of st
 - The wording of failures, and where a `ParseError` points.
 - That order, sums, natural sums, products, powers, division, bags and trees agree with a slow, plain model.
 - That the deepest ordinal that there's stack to save reads back from bytes.
-- Large inputs: 200,000 terms or digits, and 10,000 levels. Nothing is proved about time.
+- Large inputs: 200,000 terms or digits, and 100,000 levels. Nothing is proved about time.
 
 That no run of ordinals falls forever is a classical theorem, which isn't proved here. And a check only covers the run that it sees, so it doesn't prove that your process stops on other inputs.

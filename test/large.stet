@@ -4,7 +4,7 @@ import bytes
 import ordinals { Ordinal, Tree, check_descent, from_bag, from_tree, from_tuple, parse }
 
 const width = 200_000
-const height = 10_000
+const height = 100_000
 
 data WrongAnswer { job: Text }
 
