@@ -25,7 +25,7 @@ For a longer tour, with a buggy retry and a hydra, run `stet run demo/main.stet`
 
 | Call | What it does |
 |-|-|
-| `Ordinal.zero()`, `one()`, `omega()`, `from_int(n)`, `from_nat(n)`, `omega_to(a)` | Make an ordinal. Coefficients are `big.Nat`s, so nothing overflows. |
+| `Ordinal.zero()`, `one()`, `omega()`, `from_int(n)`, `from_nat(n)`, `omega_to(a)` | Make an ordinal. Coefficients are `big.Nat`s, so nothing overflows. `from_int` panics on a negative number. |
 | `"{a}"`, `parse(text)` | Write and read the normal form. JSON and bytes hold the same text. |
 | `a == b`, `a.is_less_than(b)`, `a.compare(b)` | Compare. An ordinal can also be a Map's key. |
 | `a.terms()`, `is_zero()`, `is_finite()`, `is_limit()`, `to_int()`, `to_nat()` | Look inside. |
@@ -40,10 +40,11 @@ For a longer tour, with a buggy retry and a hydra, run `stet run demo/main.stet`
 | `Descent.new(start)`, `step_to(next)` | The same check, made while the process runs. |
 
 ## Sizes
-- `pow` fails with `TooLarge` for an answer that's far too large to hold, such as `2^(2^64)`. A smaller one can still fill your memory, so pass `max_size` if the exponent comes from outside.
-- `parse` refuses exponents that are nested over 1,000 deep, unless you pass a larger `max_depth`. Reading JSON always has that limit, so save a deeper ordinal as bytes. Limit the length of outside text yourself.
+- `pow` fails with `TooLarge` for an answer that's far too large to hold, such as `2^(2^64)`. A smaller one can still fill your memory, so pass `max_size` if the exponent comes from outside. Limit the length of outside operands too, since `max_size` counts terms, and each term can be as long as the operands.
+- `parse` refuses exponents that are nested over 1,000 deep, unless you pass a larger `max_depth`. Reading JSON always has that limit, though writing it doesn't, so save a deeper ordinal as bytes. Limit the length of outside text yourself.
 - Reading bytes has no limit on depth, so forged bytes can hold an ordinal that overflows the stack. Take ordinals from strangers as text or JSON.
 - Comparing, printing and `from_tree` recurse. A native program has stack for 100,000 levels, and panics somewhere above that.
+- A comparison can take as long as writing the ordinal out, even where its parts share memory. So a tree of your own that shares subtrees costs as much as one that doesn't.
 
 ## What's proved
 These hold for every call that returns, so they don't rule out running out of stack or memory. They assume the claims of Stet's own libraries. The laws are in proved.stet, and the mathematics behind them is in theory/.
@@ -57,7 +58,7 @@ These hold for every call that returns, so they don't rule out running out of st
 **Arithmetic**
 - Sums, products and powers meet their textbook definitions: at 0, at `b + 1`, and at a limit, where the answer is the least bound of those on the way there.
 - Sums and products are associative, and `a*(b + c)` is `a*b + a*c`. If `b < c`, then `a + b < a + c`, and `a*b < a*c` unless `a` is 0. Adding undoes subtracting.
-- `pow` only refuses a power that really has more than `max_size` terms, or a first coefficient of more than that many bits. With a positive `max_size`, a power that it gives has at most that many terms, or no more than its base if that's a limit. A finite base's power has fewer than twice that many bits in its coefficient.
+- `pow` only refuses a power that really has more than `max_size` terms, or a first coefficient of more than that many bits. With a positive `max_size`, a power that it gives has at most that many terms, or no more than its base if that's a limit. A finite base's power has fewer than twice that many bits in its coefficient. Nothing else about a term's size is bounded.
 - Where `pow` gives an answer, `a^0` is 1, `a^1` is `a`, and `a^(b + c)` is `a^b * a^c`. If `a` is above 1, then `a^b` and `a^c` compare just as `b` and `c` do.
 - Any ordinal can be divided by any but 0. The divisor times the quotient plus the remainder is the dividend, and the remainder is less than the divisor.
 - The natural sum ignores order and grouping, and falls when either part does.
@@ -73,6 +74,7 @@ These hold for every call that returns, so they don't rule out running out of st
 ## What's only tested
 - The whole trip through JSON or bytes. The proofs stop at the text that those formats are given and hand back.
 - That the written form is the usual notation, and that other spellings, such as `ω^2·3`, mean what they should. The proofs only hold the code to the rules in theory/.
+- That equal ordinals are the same key in a Map or a Set.
 - The wording of failures, and where a `ParseError` points.
 - That order, sums, natural sums, products, powers, division, bags and trees agree with a slow, plain model.
 - That the deepest ordinal that there's stack to save reads back from bytes.

@@ -16,7 +16,7 @@ TooLarge is Shown {
 // A short exponent can ask for a huge answer: where it ends in n, a base of 2 needs n + 1 bits, and
 // w + 1 needs n + 1 terms. If that's more than `max_size`, it fails before doing any work. (To
 // count bits, it rounds the base down to a power of 2.) The default only refuses what no list could
-// hold, so lower it if the exponent comes from outside.
+// hold, so lower it if the exponent comes from outside. It doesn't limit how long each term is.
 pub fn Ordinal.pow(self, exponent: Ordinal, max_size: Size = Size.max_items()) -> Ordinal
     fails TooLarge {
   claim if succeeds { result.form() == raised(@form(), exponent.form()) }
