@@ -100,3 +100,19 @@ test "a power of a power multiplies the exponents" (a: Sample, b: Sample, c: Sam
   expect a.ordinal().pow(b.ordinal()).pow(c.ordinal())
     == a.ordinal().pow(b.ordinal().mul(c.ordinal()))
 }
+
+test "a finite base's power is refused once its coefficient has too many bits" {
+  three = parse("3")
+  expect three.pow(parse("63"), max_size: 100) == parse("1144561273430837494885949696427")
+  expect three.pow(parse("w + 63"), max_size: 100) == parse("w*1144561273430837494885949696427")
+  expect three.pow(parse(each("64", "99", "w + 64")), max_size: 100) fails TooLarge {
+    max_size: 100,
+  }
+}
+
+test "max_size is a million, unless the caller passes more" {
+  two = parse("2")
+  expect two.pow(parse("999999")).to_nat() == Nat.from_u64(1).shl(999_999)
+  expect two.pow(parse("1000000")) fails TooLarge { max_size: 1_000_000 }
+  expect two.pow(parse("1000000"), max_size: 1_000_001).to_nat() == Nat.from_u64(1).shl(1_000_000)
+}
