@@ -144,7 +144,22 @@ pub fn max_size_bounds_a_power(a: Ordinal, b: Ordinal, max_size: Size) -> Bool {
   proof power.counting_terms()
   bits = power.terms().first()?.coefficient.bit_length() else 0
   max_terms = if a.is_limit() { a.terms().size } else { max_size }
-  power.terms().size <= max_terms and (not a.is_finite() or bits < 2 * max_size)
+  power.terms().size <= max_terms and (not a.is_finite() or bits <= max_size)
+}
+
+// This goes by the bits that the answer really has, and not by an estimate of them.
+pub fn max_size_is_exact_for_a_finite_base(a: Ordinal, b: Ordinal, max_size: Size) {
+  require a.is_finite(), Ordinal.one().is_less_than(a), not b.is_zero()
+  claim fails == (sizes.leading_bits(powers.raised(a.form(), b.form())) > max_size)
+
+  proof sizes.size_of_power(a.form(), b.form(), max_size)
+  _ = a.pow(b, max_size)
+}
+
+pub fn max_size_is_a_million_by_default(a: Ordinal, b: Ordinal) {
+  claim fails == sizes.is_too_large(a.form(), b.form(), 1_000_000)
+
+  _ = a.pow(b)
 }
 
 pub fn first_powers(a: Ordinal) -> Bool {
