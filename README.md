@@ -40,7 +40,7 @@ For a longer tour, with a buggy retry and a hydra, run `stet run demo/main.stet`
 | `Descent.new(start)`, `step_to(next)` | The same check, made while the process runs. |
 
 ## Sizes
-- `pow` fails with `TooLarge` for an answer that's far too large to hold, such as `2^(2^64)`. A smaller one can still fill your memory, so pass `max_size` if the exponent comes from outside. Limit the length of outside operands too, since `max_size` counts terms, and each term can be as long as the operands.
+- `pow` fails with `TooLarge` if a finite base's power needs more than `max_size` bits in its coefficient, or an infinite base's multiplies out to more than that many terms. The default is 1,000,000, so pass more if you want more. A refusal costs at most a few times what a power at the limit does. Limit the length of outside operands, since `max_size` counts terms and bits, and not memory. Each term can be as long as the operands.
 - `parse` refuses exponents that are nested over 1,000 deep, unless you pass a larger `max_depth`. Reading JSON always has that limit, though writing it doesn't, so save a deeper ordinal as bytes. Limit the length of outside text yourself.
 - Reading bytes has no limit on depth, so forged bytes can hold an ordinal that overflows the stack. Take ordinals from strangers as text or JSON.
 - Comparing, printing and `from_tree` recurse. A native program has stack for 100,000 levels, and panics somewhere above that.
@@ -58,7 +58,7 @@ These hold for every call that returns, so they don't rule out running out of st
 **Arithmetic**
 - Sums, products and powers meet their textbook definitions: at 0, at `b + 1`, and at a limit, where the answer is the least bound of those on the way there.
 - Sums and products are associative, and `a*(b + c)` is `a*b + a*c`. If `b < c`, then `a + b < a + c`, and `a*b < a*c` unless `a` is 0. Adding undoes subtracting.
-- `pow` only refuses a power that really has more than `max_size` terms, or a first coefficient of more than that many bits. With a positive `max_size`, a power that it gives has at most that many terms, or no more than its base if that's a limit. A finite base's power has fewer than twice that many bits in its coefficient. Nothing else about a term's size is bounded.
+- `pow` only refuses a power that really has more than `max_size` terms, or a first coefficient of more than that many bits. With a positive `max_size`, a power that it gives has at most that many terms, or no more than its base if that's a limit. A finite base's power, unless it's 0 or 1, is refused exactly when its coefficient has more than `max_size` bits. Nothing else about a term's size is bounded.
 - Where `pow` gives an answer, `a^0` is 1, `a^1` is `a`, and `a^(b + c)` is `a^b * a^c`. If `a` is above 1, then `a^b` and `a^c` compare just as `b` and `c` do.
 - Any ordinal can be divided by any but 0. The divisor times the quotient plus the remainder is the dividend, and the remainder is less than the divisor.
 - The natural sum ignores order and grouping, and falls when either part does.

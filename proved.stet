@@ -11,7 +11,7 @@ import ./theory/powers
 import ./theory/products
 import ./theory/reading
 import ./theory/shapes
-import ./theory/sizes
+import ./theory/sizes { is_too_large }
 import ./theory/sums
 
 // Equal ordinals look the same, and different ones don't.
@@ -157,40 +157,42 @@ pub fn max_size_is_exact_for_a_finite_base(a: Ordinal, b: Ordinal, max_size: Siz
 }
 
 pub fn max_size_is_a_million_by_default(a: Ordinal, b: Ordinal) {
-  claim fails == sizes.is_too_large(a.form(), b.form(), 1_000_000)
+  claim fails == is_too_large(a.form(), b.form(), 1_000_000)
 
   _ = a.pow(b)
 }
 
-pub fn first_powers(a: Ordinal) -> Bool {
+pub fn first_powers(a: Ordinal, max_size: Size) -> Bool {
   claim if succeeds { result }
-  claim if sizes.fits(a.form(), Size.max_items()) { succeeds }
+  claim if sizes.fits(a.form(), max_size) { succeeds }
 
   proof powers.first_power(a.form())
-  are_equal(a.pow(Ordinal.zero()), Ordinal.one()) and are_equal(a.pow(Ordinal.one()), a)
+  are_equal(a.pow(Ordinal.zero(), max_size), Ordinal.one())
+    and are_equal(a.pow(Ordinal.one(), max_size), a)
 }
 
-pub fn exponents_add(a: Ordinal, b: Ordinal, c: Ordinal) -> Bool {
+pub fn exponents_add(a: Ordinal, b: Ordinal, c: Ordinal, max_size: Size) -> Bool {
   claim if succeeds { result }
   claim fails
-    == (is_refused(a, b.form())
-      or is_refused(a, c.form())
-      or is_refused(a, sums.plus(b.form(), c.form())))
+    == (is_too_large(a.form(), b.form(), max_size)
+      or is_too_large(a.form(), c.form(), max_size)
+      or is_too_large(a.form(), sums.plus(b.form(), c.form()), max_size))
 
   proof powers.exponents_add(a.form(), b.form(), c.form())
-  are_equal(a.pow(b.add(c)), a.pow(b).mul(a.pow(c)))
+  are_equal(a.pow(b.add(c), max_size), a.pow(b, max_size).mul(a.pow(c, max_size)))
 }
 
 // Progress in an exponent is never lost or made up, unless the base is 0 or 1.
-pub fn powers_keep_order(a: Ordinal, b: Ordinal, c: Ordinal) -> Bool {
+pub fn powers_keep_order(a: Ordinal, b: Ordinal, c: Ordinal, max_size: Size) -> Bool {
   claim if succeeds { result }
-  claim fails == (is_refused(a, b.form()) or is_refused(a, c.form()))
+  claim fails
+    == (is_too_large(a.form(), b.form(), max_size) or is_too_large(a.form(), c.form(), max_size))
 
   if not Ordinal.one().is_less_than(a) { return true }
   proof powers.raised_keeps_order(a.form(), b.form(), c.form())
   proof forms.order_is_total(b.form(), c.form())
   proof forms.order_is_total(powers.raised(a.form(), b.form()), powers.raised(a.form(), c.form()))
-  a.pow(b).compare(a.pow(c)) == b.compare(c)
+  a.pow(b, max_size).compare(a.pow(c, max_size)) == b.compare(c)
 }
 
 // The laws from here to the natural sum's complete the textbook definitions of the arithmetic,
@@ -247,8 +249,8 @@ pub proof fn products_are_continuous(a: Ordinal, limit: Ordinal, c: Ordinal) {
   limits.times_is_continuous(a.form(), limit.form(), c.form())
 }
 
-pub proof fn powers_are_continuous(a: Ordinal, limit: Ordinal, c: Ordinal) {
-  require limit.is_limit(), a.pow(limit) returns answer and c.is_less_than(answer)
+pub proof fn powers_are_continuous(a: Ordinal, limit: Ordinal, c: Ordinal, max_size: Size) {
+  require limit.is_limit(), a.pow(limit, max_size) returns answer and c.is_less_than(answer)
   claim any b: forms.Form {
     precedes(b, limit.form()) and forms.is_less(c.form(), powers.raised(a.form(), b))
   }
@@ -373,10 +375,6 @@ proof fn later_is_less(run: [Ordinal], earlier: Int, later: Int) {
     later_is_less(run, earlier, later - 1)
     forms.order_is_transitive(run[later].form(), run[later - 1].form(), run[earlier].form())
   }
-}
-
-spec fn is_refused(base: Ordinal, exponent: forms.Form) -> Bool {
-  sizes.is_too_large(base.form(), exponent, Size.max_items())
 }
 
 fn are_equal(a: Ordinal, b: Ordinal) -> Bool {

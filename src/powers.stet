@@ -11,13 +11,14 @@ TooLarge is Shown {
   }
 }
 
+pub const default_max_size = 1_000_000
+
 // Returns this ordinal to a power. So 2^w is w, and 0^0 is 1.
 //
 // A short exponent can ask for a huge answer: where it ends in n, a base of 2 needs n + 1 bits, and
-// w + 1 needs n + 1 terms. If that's more than `max_size`, it fails before doing any work. (To
-// count bits, it rounds the base down to a power of 2.) The default only refuses what no list could
-// hold, so lower it if the exponent comes from outside. It doesn't limit how long each term is.
-pub fn Ordinal.pow(self, exponent: Ordinal, max_size: Size = Size.max_items()) -> Ordinal
+// w + 1 needs n + 1 terms. It fails if that's more than `max_size`, after at most a few times the
+// work of a power that just fits. It doesn't limit how long each term is.
+pub fn Ordinal.pow(self, exponent: Ordinal, max_size: Size = default_max_size) -> Ordinal
     fails TooLarge {
   claim if succeeds { result.form() == raised(@form(), exponent.form()) }
   claim fails == is_too_large(@form(), exponent.form(), max_size)
@@ -31,12 +32,24 @@ pub fn Ordinal.pow(self, exponent: Ordinal, max_size: Size = Size.max_items()) -
   count = remainder.to_nat() else never
   proof powers.units_are_the_finite_term(exponent.form())
   prove count.value() == powers.units(exponent.form())
+  proof sizes.least_size_of_power(@form(), exponent.form(), max_size)
   growth = count.mul(Nat.from_u64(u64(@growth_per_factor())))
   if growth.compare(Nat.from_u64(u64(max_size))) >= 0 { fail TooLarge { max_size } }
-  Ordinal.omega_to(@limit_exponent().mul(quotient)).mul(@repeat(count))
+
+  // A number's power may still be too long, but it has under twice `max_size` bits, so count them.
+  prove if @is_finite() {
+    sizes.leading_bits(repeated(@form(), count.value())) < 2 * max_size
+  }
+
+  product = @repeat(count)
+  if @is_finite() and product.terms()[0].coefficient.bit_length() > max_size {
+    fail TooLarge { max_size }
+  }
+
+  Ordinal.omega_to(@limit_exponent().mul(quotient)).mul(product)
 }
 
-// How many more bits or terms a power of this ordinal has for each further factor.
+// How many terms each further factor adds to a power of this ordinal, or at least how many bits.
 fn Ordinal.growth_per_factor(self) -> Size {
   require not @is_zero()
   claim result == sizes.growth(@form())

@@ -47,8 +47,23 @@ fn try_long() {
   timed("long written form", () => "{long}".size == width + 1)
 }
 
+fn is_refused(base: Str, exponent: Ordinal) -> Bool {
+  _ = parse(base).pow(exponent) catch ordinals.TooLarge(_) { return true }
+  false
+}
+
+// 3^630929 has a million bits. Of the powers that are worked out and then refused, 3^999999 is the
+// longest.
+fn try_default_max_size() {
+  timed("power at the limit", () => not is_refused("3", Ordinal.from_int(630_929)))
+  timed("power past the limit", () => is_refused("3", Ordinal.from_int(630_930)))
+  timed("slowest refusal", () => is_refused("3", Ordinal.from_int(999_999)))
+  timed("power far past the limit", () => is_refused("3", parse("9".repeat(width))))
+}
+
 fn main() {
   try_wide()
   try_deep()
   try_long()
+  try_default_max_size()
 }

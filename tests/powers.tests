@@ -78,14 +78,15 @@ test "max_size has an exact edge for an infinite base" (a: Sample, b: Sample) {
   check_edge_of_terms(a.ordinal(), b.ordinal())
 }
 
-test "max_size counts a finite base as the power of 2 at or below it" {
+test "max_size has an exact edge for a finite base" {
   bits = each(1, 2, 3, 63, 64, 65)
   least = Nat.from_u64(1).shl(bits)
   most = least.shl(1).to_integer().sub_int(1).magnitude
-  base = Ordinal.from_nat(each(least, most))
+  number = each(least, most)
+  base = Ordinal.from_nat(number)
   count = each(1, 2, 9)
   exponent = parse(each("", "w + ") + "{count}")
-  edge = least.pow(count).bit_length()
+  edge = number.pow(count).bit_length()
   expect base.pow(exponent, max_size: edge) == base.pow(exponent)
   expect base.pow(exponent, max_size: edge - 1) fails TooLarge { max_size: edge - 1 }
 }
@@ -115,4 +116,17 @@ test "max_size is a million, unless the caller passes more" {
   expect two.pow(parse("999999")).to_nat() == Nat.from_u64(1).shl(999_999)
   expect two.pow(parse("1000000")) fails TooLarge { max_size: 1_000_000 }
   expect two.pow(parse("1000000"), max_size: 1_000_001).to_nat() == Nat.from_u64(1).shl(1_000_000)
+}
+
+test "a huge power is refused by default, without being attempted" {
+  (base, exponent) = each(("9", "387420489"), ("2", "1000000000000"), ("w + 1", "1000000000000"))
+  expect parse(base).pow(parse(exponent)) fails TooLarge { max_size: 1_000_000 }
+}
+
+test "large operands are allowed if their power is small" {
+  trillion = parse("1000000000000")
+  expect parse("1000").pow(Ordinal.omega(), max_size: 1) == Ordinal.omega()
+  expect parse("1000").pow(Ordinal.omega(), max_size: 0) fails TooLarge { max_size: 0 }
+  expect Ordinal.omega().pow(trillion, max_size: 1) == parse("w^1000000000000")
+  expect Ordinal.one().pow(trillion, max_size: 0) == Ordinal.one()
 }

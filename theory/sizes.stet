@@ -1,4 +1,4 @@
-// How large a power is, and so why `pow` can tell before it does any work.
+// How large a power is, and so which ones `pow` refuses.
 
 import big { bit_size, power }
 import ./forms { Form, finite, is_less, is_limit, is_normal, omega_to, one }
@@ -29,10 +29,29 @@ pub spec fn growth(a: Form) -> Int {
 
 // The rule by which `pow` refuses a^b.
 pub spec fn is_too_large(a: Form, b: Form, max_size: Int) -> Bool {
-  is_less(one(), a) and b != :zero and coefficient_of(b, :zero) * growth(a) >= max_size
+  if not is_less(one(), a) or b == :zero { return false }
+  n = coefficient_of(b, :zero)
+  if a is :term(:zero, c, _) { bit_size(power(c, n)) > max_size } else { n * growth(a) >= max_size }
 }
 
-// The rule refuses no power that fits, and lets none through that's much too large.
+// Why `pow` can refuse a power that's far too large before it does any work.
+pub proof fn least_size_of_power(a: Form, b: Form, max_size: Int) {
+  spec n = coefficient_of(b, :zero)
+
+  require is_normal(a), is_less(one(), a), b != :zero, n >= 0
+
+  claim if n * growth(a) >= max_size { is_too_large(a, b, max_size) }
+  claim if a is :term(:zero, c, _) {
+    repeated(a, n) == finite(power(c, n)) and bit_size(power(c, n)) <= 2 * n * growth(a) + 1
+  }
+
+  if a is :term(:zero, c, _) {
+    repeated_number(c, n)
+    bits_of_power(c, n)
+  }
+}
+
+// The rule refuses no power that fits, and lets none through that's too large.
 pub proof fn size_of_power(a: Form, b: Form, max_size: Int) {
   require is_normal(a), is_normal(b)
   claim if is_too_large(a, b, max_size) { not fits(raised(a, b), max_size) }
@@ -41,7 +60,11 @@ pub proof fn size_of_power(a: Form, b: Form, max_size: Int) {
   }
 
   claim if max_size > 0 and not is_too_large(a, b, max_size) and a is :zero | :term(:zero, _, _) {
-    leading_bits(raised(a, b)) < 2 * max_size
+    leading_bits(raised(a, b)) <= max_size
+  }
+
+  claim if a is :term(:zero, _, _) and is_less(one(), a) and b != :zero {
+    is_too_large(a, b, max_size) == (leading_bits(raised(a, b)) > max_size)
   }
 
   if is_less(one(), a) and b != :zero {
