@@ -8,7 +8,7 @@ pub module
 // This has each `never` proved unreachable, so that no answer rests on a test made at run time.
 must only panic explicitly
 
-part src/terms, src/trees, src/descent
+part src/terms, src/towers, src/trees, src/descent
 part src/notation, src/grammar
 part src/sums
 part src/products
@@ -42,14 +42,22 @@ pub type Natural = Int where it >= 0
 pub data Term { exponent: Ordinal, coefficient: Nat }
 
 // An ordinal below epsilon-zero. It never changes, and its copies share their memory.
-pub type Ordinal { sum: Frozen<List<Term>> }
-  claim is_normal(form_of(@sum.value))
+pub type Ordinal {
+  rank: Size,
 
-// There's only one normal form for each ordinal, so equal fields mean equal values.
+  // A deep ordinal is `sum` inside each of these levels. See src/towers.stet.
+  tower: Frozen<Tower>?,
+  sum: Frozen<List<Term>>,
+}
+  claim is_normal(under(@tower, form_of(@sum.value)))
+  claim @rank == top_rank(@sum.value) + 1 and not has_gap(@sum.value)
+  claim if @tower is some(tower) { @rank >= min_tower_rank and tower.is_below(@rank) }
+
+// Each ordinal has one normal form, and one way to store it, so equal fields mean equal values.
 Ordinal is Equal
 
 // The form that this ordinal stands for.
-pub spec fn Ordinal.form(self) -> Form { form_of(@sum.value) }
+pub spec fn Ordinal.form(self) -> Form { under(@tower, form_of(@sum.value)) }
 
 pub fn Ordinal.zero() -> Ordinal {
   claim result.form() == :zero
@@ -91,19 +99,27 @@ pub fn Ordinal.omega_to(exponent: Ordinal) -> Ordinal {
 }
 
 // Returns the terms of the normal form, largest first. Zero has none.
-pub fn Ordinal.terms(self) -> [Term] { @sum.value }
+pub fn Ordinal.terms(self) -> Frozen<List<Term>> {
+  claim form_of(result.value) == @form()
+
+  tower = @tower else return @sum
+  gap = tower.first.level.gap
+  var terms = copy @outline()
+  terms[gap].exponent = @exponent(gap)
+  proof filling(@outline(), gap, terms[gap].exponent.form(), terms)
+  Frozen.of(terms)
+}
 
 pub fn Ordinal.is_zero(self) -> Bool {
   claim result == (@form() == :zero)
 
-  @terms().is_empty()
+  @sum.is_empty()
 }
 
 pub fn Ordinal.is_finite(self) -> Bool {
   claim result == (@form() is :zero | :term(:zero, _, _))
 
-  first = @terms().first() else return true
-  first.exponent.is_zero()
+  @is_zero() or @exponent(0).is_zero()
 }
 
 // Returns true for an ordinal such as w or w^2 + w, which isn't 0 and has none just before it.
@@ -119,8 +135,8 @@ pub fn Ordinal.to_nat(self) -> Nat? {
   claim (result is not none) == @is_finite()
   claim if result is some(n) { @form() == forms.finite(n.value()) }
 
-  first = @terms().first() else return Nat.zero()
-  if first.exponent.is_zero() { first.coefficient } else { none }
+  first = @outline().first() else return Nat.zero()
+  if @is_finite() { first.coefficient } else { none }
 }
 
 // Returns the ordinal as an Int, or none if it's infinite or too large for one.

@@ -38,17 +38,18 @@ pub fn Ordinal.checked_sub(self, start: Ordinal) -> Ordinal? {
 
   if @is_less_than(start) { return none }
   proof sums.plus_undoes_minus(@form(), start.form())
+  taken = start.terms()
   for at, term in @terms() {
-    invariant at <= start.terms().size and not is_less(@tail(at), start.tail(at))
+    invariant at <= taken.size and not is_less(@tail(at), start.tail(at))
     invariant minus(@form(), start.form()) == minus(@tail(at), start.tail(at))
 
     proof @split_at(at)
     proof start.split_at(at)
-    if at == start.terms().size or term.exponent.compare(start.terms()[at].exponent) != 0 {
+    if at == taken.size or term.exponent.compare(taken[at].exponent) != 0 {
       return joined([], self, at)
     }
 
-    coefficient = term.coefficient.checked_sub(start.terms()[at].coefficient) else never
+    coefficient = term.coefficient.checked_sub(taken[at].coefficient) else never
     if not coefficient.is_zero() {
       return joined([Term { exponent: term.exponent, coefficient }], self, at + 1)
     }

@@ -2,34 +2,31 @@
 
 part of ordinals
 
-// The only place that builds an Ordinal.
-fn of_terms(take terms: List<Term>) -> Ordinal {
-  proved require is_normal(form_of(terms))
-  claim result.form() == form_of(old terms)
-
-  Ordinal { sum: Frozen.of(terms) }
-}
-
 // Returns the ordinal that has the terms of `front`, and then those of `back` from `at` on.
 fn joined(take front: List<Term>, back: Ordinal, at: Size) -> Ordinal {
-  require at <= back.terms().size
+  require at <= back.outline().size
   proved require is_normal(followed_by(front, back.tail(at)))
   claim result.form() == followed_by(old front, back.tail(at))
 
-  proof joining(front, back.terms()[at..])
-  front.extend(back.terms()[at..])
+  terms = back.terms()
+  proof back.listing(terms, at)
+  proof joining(front, terms[at..])
+  front.extend(terms[at..])
   of_terms(front)
 }
 
 spec fn form_of(terms: [Term]) -> Form {
   if terms.size == 0 { return :zero }
-  :term(form_of(terms[0].exponent.sum.value), terms[0].coefficient.value(), form_of(terms[1..]))
+  :term(terms[0].exponent.form(), terms[0].coefficient.value(), form_of(terms[1..]))
 }
 
 // The form of the terms from `at` on.
 spec fn Ordinal.tail(self, at: Int) -> Form {
   opaque
-  if 0 <= at <= @sum.size { form_of(@sum.value[at..]) } else { :zero }
+  if not (0 <= at <= @outline().size) { return :zero }
+  tower = @tower else return form_of(@outline()[at..])
+  gap = tower.first.level.gap
+  filled(@outline()[at..], gap - at, @exponent(gap).form())
 }
 
 spec fn Term.before(self, rest: Form) -> Form {
@@ -42,12 +39,27 @@ spec fn followed_by(terms: [Term], rest: Form) -> Form {
 }
 
 proof fn Ordinal.split_at(self, at: Int) {
-  require 0 <= at <= @sum.size
+  require 0 <= at <= @outline().size
   claim is_normal(@tail(at)) and is_normal(@tail(at + 1)) and @tail(0) == @form()
-  claim @tail(at) == if at < @sum.size { @sum.value[at].before(@tail(at + 1)) } else { :zero }
+  claim @tail(at)
+    == if at < @outline().size {
+      :term(@exponent(at).form(), @outline()[at].coefficient.value(), @tail(at + 1))
+    } else {
+      :zero
+    }
+
   decreases at
 
   if at > 0 { @split_at(at - 1) }
+}
+
+proof fn Ordinal.listing(self, terms: [Term], at: Int) {
+  require form_of(terms) == @form(), 0 <= at <= terms.size, terms.size == @outline().size
+  claim form_of(terms[at..]) == @tail(at)
+  decreases at
+
+  @split_at(max(at - 1, 0))
+  if at > 0 { @listing(terms, at - 1) }
 }
 
 proof fn pushing(terms: [Term], term: Term, rest: Form) {
@@ -79,13 +91,16 @@ proof fn falling_is_normal(terms: [Term]) {
 pub proof fn Ordinal.counting_terms(self) {
   claim term_count(@form()) == @terms().size
 
-  counting(@sum.value)
+  @counting(0)
 }
 
-proof fn counting(terms: [Term]) {
-  claim term_count(form_of(terms)) == terms.size
+proof fn Ordinal.counting(self, at: Int) {
+  require 0 <= at <= @outline().size
+  claim term_count(@tail(at)) == @outline().size - at and @tail(0) == @form()
+  decreases @outline().size - at
 
-  if terms.size > 0 { counting(terms[1..]) }
+  @split_at(at)
+  if at < @outline().size { @counting(at + 1) }
 }
 
 proof fn last_term_decides_limit(terms: [Term]) {
@@ -95,13 +110,48 @@ proof fn last_term_decides_limit(terms: [Term]) {
   if terms.size > 0 { last_term_decides_limit(terms[1..]) }
 }
 
-proof fn form_decides_terms(a: [Term], b: [Term]) {
-  claim (a == b) == (form_of(a) == form_of(b))
+// Whether the two have the same terms from `start` on.
+spec fn agree_from(a: Ordinal, b: Ordinal, start: Size) -> Bool {
+  a.outline().size == b.outline().size and every at in start..a.outline().size {
+    a.exponent(at) == b.exponent(at) and a.outline()[at].coefficient == b.outline()[at].coefficient
+  }
+}
 
-  if a.size > 0 and b.size > 0 {
-    form_decides_terms(a[0].exponent.sum.value, b[0].exponent.sum.value)
-    a[0].coefficient.equals_by_value(b[0].coefficient)
-    form_decides_terms(a[1..], b[1..])
+proof fn form_decides_terms(a: Ordinal, b: Ordinal, at: Size, form: Form) {
+  require at <= a.outline().size, at <= b.outline().size, a.tail(at) == form, b.tail(at) == form
+  claim agree_from(a, b, at)
+
+  a.split_at(at)
+  b.split_at(at)
+  if form is :term(exponent, _, rest) {
+    a.exponent(at).split_at(0)
+    b.exponent(at).split_at(0)
+    form_decides_terms(a.exponent(at), b.exponent(at), 0, exponent)
+    terms_decide_storage(a.exponent(at), b.exponent(at))
+    a.outline()[at].coefficient.equals_by_value(b.outline()[at].coefficient)
+    form_decides_terms(a, b, at + 1, rest)
+  }
+}
+
+proof fn terms_decide_storage(a: Ordinal, b: Ordinal) {
+  require agree_from(a, b, 0)
+  claim a == b
+
+  if a.tower is some(ours) {
+    gap = ours.first.level.gap
+    if b.tower is some(theirs) {
+      prove a.exponent(gap) == b.exponent(gap)
+      prove a.exponent(theirs.first.level.gap) == b.exponent(theirs.first.level.gap)
+      prove theirs.first.level.gap == gap
+      prove ours.first.level == theirs.first.level
+      prove ours.popped() == theirs.popped()
+    } else {
+      prove is_gap(b.sum.value, gap)
+    }
+  } else if b.tower is some(theirs) {
+    prove is_gap(a.sum.value, theirs.first.level.gap)
+  } else {
+    prove a.sum == b.sum
   }
 }
 
@@ -109,5 +159,10 @@ proof fn form_decides_terms(a: [Term], b: [Term]) {
 pub proof fn Ordinal.equals_by_form(self, other: Ordinal) {
   claim (self == other) == (@form() == other.form())
 
-  form_decides_terms(@sum.value, other.sum.value)
+  if @form() == other.form() {
+    @split_at(0)
+    other.split_at(0)
+    form_decides_terms(self, other, 0, @form())
+    terms_decide_storage(self, other)
+  }
 }
