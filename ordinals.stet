@@ -8,7 +8,7 @@ pub module
 // This has each `never` proved unreachable, so that no answer rests on a test made at run time.
 must only panic explicitly
 
-part src/terms, src/towers, src/trees, src/descent
+part src/terms, src/towers, src/order, src/trees, src/descent
 part src/notation, src/grammar
 part src/sums
 part src/products
@@ -21,7 +21,7 @@ import big { Nat }
 import scan
 import system
 import ./theory/division { quotient_of }
-import ./theory/forms { is_less, is_normal }
+import ./theory/forms { is_less, is_normal, order_of }
 import ./theory/measures { bag_form, tuple_form }
 import ./theory/natural { merged }
 import ./theory/powers { raised, repeated }
@@ -145,32 +145,4 @@ pub fn Ordinal.to_int(self) -> Int? {
   claim if result is some(n) { n >= 0 and @form() == forms.finite(n) }
 
   (try @to_nat()).to_integer().to_int()
-}
-
-// Returns -1, 0 or 1, as this ordinal is less than, equal to or greater than the other.
-pub fn Ordinal.compare(self, other: Ordinal) -> Int {
-  claim result
-    == if is_less(@form(), other.form()) { -1 } else if @form() == other.form() { 0 } else { 1 }
-
-  ours = @terms()
-  theirs = other.terms()
-  for at in 0..min(ours.size, theirs.size) {
-    invariant is_less(@form(), other.form()) == is_less(@tail(at), other.tail(at))
-    invariant (@form() == other.form()) == (@tail(at) == other.tail(at))
-
-    proof @split_at(at)
-    proof other.split_at(at)
-    by_exponent = ours[at].exponent.compare(theirs[at].exponent)
-    if by_exponent != 0 { return by_exponent }
-    by_coefficient = ours[at].coefficient.compare(theirs[at].coefficient)
-    if by_coefficient != 0 { return by_coefficient }
-  }
-
-  (ours.size - theirs.size).sign()
-}
-
-pub fn Ordinal.is_less_than(self, other: Ordinal) -> Bool {
-  claim result == is_less(@form(), other.form())
-
-  @compare(other) < 0
 }

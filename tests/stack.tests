@@ -5,7 +5,7 @@ import ordinals { Ordinal, parse }
 
 const depth = 100_000
 
-type Shape = chain | scaled | before_a_term
+type Shape = chain | scaled | before_a_term | forked
 
 // A written form whose exponents are nested `depth` deep. The last of the deepest is `tip`.
 fn Shape.written(self, tip: Int) -> Text {
@@ -13,6 +13,7 @@ fn Shape.written(self, tip: Int) -> Text {
     :chain => nested("w^{tip}", ")", depth - 1)
     :scaled => nested("w^{tip}", ")*2", depth - 1)
     :before_a_term => nested("w^{tip}", ") + 1", depth - 1)
+    :forked => "w^({nested("w^9", ")", depth - 2)}) + w^({nested("w^{tip}", ")", depth - 2)})"
   }
 }
 
@@ -27,6 +28,7 @@ test "the deepest texts can be used without a panic" {
   same = parse(shape.written(2), depth)
   larger = parse(shape.written(3), depth)
   expect ordinal == same and ordinal != larger
+  expect ordinal.compare(same) == 0 and ordinal.compare(larger) == -1
 
   // A small Set may not hash its items.
   var seen = Set.of(List.filled_by(100, n => Ordinal.from_int(n)))

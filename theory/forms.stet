@@ -13,6 +13,17 @@ pub spec fn is_less(a: Form, b: Form) -> Bool {
   if e != f { is_less(e, f) } else if c != d { c < d } else { is_less(a_rest, b_rest) }
 }
 
+pub spec fn order_of(a: Form, b: Form) -> Int {
+  if is_less(a, b) { -1 } else if a == b { 0 } else { 1 }
+}
+
+// How many parts a form has, which shows that a loop over them ends.
+pub spec fn weight(a: Form) -> Int {
+  claim result > 0
+
+  if a is :term(e, _, rest) { weight(e) + 1 + weight(rest) } else { 1 }
+}
+
 // Whether a is less than w^exponent.
 pub spec fn is_below_power(a: Form, exponent: Form) -> Bool {
   :term(e, _, _) = a else return true
