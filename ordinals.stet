@@ -9,7 +9,7 @@ pub module
 must only panic explicitly
 
 part src/terms, src/towers, src/order, src/trees, src/descent
-part src/notation, src/grammar
+part src/notation, src/writer, src/grammar
 part src/sums
 part src/products
 part src/division
@@ -31,7 +31,7 @@ import ./theory/reading {
 }
 import ./theory/sizes { is_too_large, term_count }
 import ./theory/sums { minus, plus }
-import ./theory/writing { written, written_exponent, written_rest }
+import ./theory/writing { written, written_rest }
 
 // An ordinal as mathematics, which only claims can use.
 pub type Form = forms.Form
@@ -119,7 +119,8 @@ pub fn Ordinal.is_zero(self) -> Bool {
 pub fn Ordinal.is_finite(self) -> Bool {
   claim result == (@form() is :zero | :term(:zero, _, _))
 
-  @is_zero() or @exponent(0).is_zero()
+  first = @sum.first() else return true
+  @tower is none and first.exponent.is_zero()
 }
 
 // Returns true for an ordinal such as w or w^2 + w, which isn't 0 and has none just before it.

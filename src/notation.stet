@@ -38,52 +38,6 @@ pub Ordinal is Shown, FromText {
   }
 }
 
-fn write_sum(edit out: Text, ordinal: Ordinal) {
-  claim out == old out + written(ordinal.form())
-
-  if ordinal.is_zero() { out.add("0") }
-  for at, term in ordinal.terms() {
-    invariant if at == 0 and not ordinal.is_zero() {
-      out == old out
-    } else {
-      out + written_rest(ordinal.tail(at)) == old out + written(ordinal.form())
-    }
-
-    if at > 0 { out.add(" + ") }
-    write_term(edit out, term)
-  }
-}
-
-fn write_term(edit out: Text, term: Term) {
-  claim out == old out + writing.written_term(term.exponent.form(), term.coefficient.value())
-
-  if term.exponent.is_zero() {
-    out.add(term.coefficient.decimal())
-  } else {
-    write_power(edit out, term.exponent)
-    if term.coefficient.to_u64() != 1 { out.add("*{term.coefficient}") }
-  }
-}
-
-fn write_power(edit out: Text, exponent: Ordinal) {
-  claim out == old out + "w" + written_exponent(exponent.form())
-
-  prove every other: Ordinal { (exponent == other) == (exponent.form() == other.form()) } by {
-    exponent.equals_by_form(other)
-  }
-
-  if exponent.to_int() == 1 {
-    out.add("w")
-  } else if exponent.is_finite() or exponent == Ordinal.omega() {
-    out.add("w^")
-    write_sum(edit out, exponent)
-  } else {
-    out.add("w^(")
-    write_sum(edit out, exponent)
-    out.add(")")
-  }
-}
-
 // Reads a normal form, such as "w^(w + 1)*2 + w + 5". Spaces are optional, ω may stand for w and ·
 // for *, and w^w^2 means w^(w^2). It fails if exponents are nested more than `max_depth` deep.
 pub fn parse(text: Str, max_depth: Size = default_max_depth) -> Ordinal fails ParseError {

@@ -29,6 +29,7 @@ test "the deepest texts can be used without a panic" {
   larger = parse(shape.written(3), depth)
   expect ordinal == same and ordinal != larger
   expect ordinal.compare(same) == 0 and ordinal.compare(larger) == -1
+  expect "{ordinal}" == shape.written(2)
 
   // A small Set may not hash its items.
   var seen = Set.of(List.filled_by(100, n => Ordinal.from_int(n)))
