@@ -100,7 +100,11 @@ pub fn Ordinal.omega_to(exponent: Ordinal) -> Ordinal {
 
 // Returns the terms of the normal form, largest first. Zero has none.
 pub fn Ordinal.terms(self) -> Frozen<List<Term>> {
-  claim form_of(result.value) == @form()
+  claim form_of(result.value) == @form() and result.size == @outline().size
+  claim every at in 0..result.size {
+    result[at].exponent.form() == @exponent(at).form()
+      and result[at].coefficient == @outline()[at].coefficient
+  }
 
   tower = @tower else return @sum
   gap = tower.first.level.gap

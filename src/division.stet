@@ -42,7 +42,12 @@ fn Ordinal.quotient(self, divisor: Ordinal) -> Ordinal {
     proof @split_at(at)
     exponent = term.exponent.checked_sub(lead.exponent) else return joined(terms, Ordinal.zero(), 0)
     proof sums.plus_undoes_minus(term.exponent.form(), lead.exponent.form())
-    if exponent.is_zero() { return joined(terms, @finite_quotient(at, divisor), 0) }
+    if exponent.is_zero() {
+      last = @finite_quotient(at, divisor)
+      proof last.split_at(0)
+      return joined(terms, last, 0)
+    }
+
     lowered = Term { exponent, coefficient: term.coefficient }
     proof pushing(terms, lowered, quotient_of(@tail(at + 1), divisor.form()))
     terms.push(lowered)

@@ -36,40 +36,64 @@ pub fn Ordinal.is_less_than(self, other: Ordinal) -> Bool {
 type Comparison { ours: Ordinal, theirs: Ordinal, at: Size }
   claim @at <= @ours.outline().size and @at <= @theirs.outline().size
 
+// The first comparison that isn't a tie decides, or else `answer` does. This isn't a List, since
+// one could fill up, and then a caller's proof couldn't rely on `compare` to return.
+type Comparisons = answer(Int) | next(Comparison, Comparisons)
+
 fn compare_deep(a: Ordinal, b: Ordinal) -> Int {
   claim result == order_of(a.form(), b.form())
   claim terminates
+  claim never panics
 
-  var pending: List<Comparison> = [Comparison { ours: a, theirs: b, at: 0 }], if_tied = 0
+  var pending = Comparisons.next(Comparison { ours: a, theirs: b, at: 0 }, :answer(0))
   loop {
-    invariant verdict(pending, if_tied) == order_of(a.form(), b.form())
-    decreases pending.sum(pair => forms.weight(pair.ours.tail(pair.at)))
+    invariant verdict(pending) == order_of(a.form(), b.form())
+    decreases work_of(pending)
 
-    Comparison { ours, theirs, at } = pending.pop() else return if_tied
+    (Comparison { ours, theirs, at }, later) = match take pending {
+      :answer(order) => return order
+      :next(first, later) => (first, later)
+    }
+
     proof ours.split_at(at)
     proof theirs.split_at(at)
     if at == ours.outline().size or at == theirs.outline().size {
       by_size = (ours.outline().size - theirs.outline().size).sign()
       if by_size != 0 { return by_size }
+      pending = later
       continue
     }
 
     by_coefficient = ours.outline()[at].coefficient.compare(theirs.outline()[at].coefficient)
-    if by_coefficient == 0 {
-      pending.push(Comparison { ours, theirs, at: at + 1 })
+
+    // If the coefficients differ, only these terms' exponents can overrule them.
+    rest: Comparisons = if by_coefficient == 0 {
+      :next(Comparison { ours, theirs, at: at + 1 }, later)
     } else {
-      // Only these terms' exponents can overrule their coefficients.
-      pending.clear()
-      if_tied = by_coefficient
+      :answer(by_coefficient)
     }
 
-    pending.push(Comparison { ours: ours.exponent(at), theirs: theirs.exponent(at), at: 0 })
+    proof ours.exponent(at).split_at(0)
+    proof theirs.exponent(at).split_at(0)
+    proof forms.order_by_parts(ours.tail(at), theirs.tail(at))
+    pending =
+      :next(Comparison { ours: ours.exponent(at), theirs: theirs.exponent(at), at: 0 }, rest)
   }
 }
 
-// The last comparison that isn't a tie decides.
-spec fn verdict(pending: [Comparison], if_tied: Int) -> Int {
-  Comparison { ours, theirs, at } = pending.last() else return if_tied
-  order = order_of(ours.tail(at), theirs.tail(at))
-  if order != 0 { order } else { verdict(pending[..pending.size - 1], if_tied) }
+spec fn verdict(pending: Comparisons) -> Int {
+  match pending {
+    :answer(order) => order
+    :next(Comparison { ours, theirs, at }, later) => {
+      order = order_of(ours.tail(at), theirs.tail(at))
+      if order != 0 { order } else { verdict(later) }
+    }
+  }
+}
+
+spec fn work_of(pending: Comparisons) -> Int {
+  claim result >= 0
+
+  :next(first, later) = pending else return 0
+  forms.weight(first.ours.tail(first.at)) + work_of(later)
 }

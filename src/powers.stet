@@ -29,6 +29,7 @@ pub fn Ordinal.pow(self, exponent: Ordinal, max_size: Size = default_max_size) -
 
   // If the exponent is w*q + n, the power is (self^w)^q * self^n.
   Division { quotient, remainder } = exponent.div_rem(Ordinal.omega()) else never
+  proof powers.below_omega_is_finite(remainder.form())
   count = remainder.to_nat() else never
   proof powers.units_are_the_finite_term(exponent.form())
   prove count.value() == powers.units(exponent.form())

@@ -52,6 +52,21 @@ pub spec fn omega_to(exponent: Form) -> Form { :term(exponent, 1, :zero) }
 
 pub spec fn omega() -> Form { omega_to(one()) }
 
+pub proof fn order_by_parts(a: Form, b: Form) {
+  claim if a is :term(e, c, a_rest) and b is :term(f, d, b_rest) {
+    order_of(a, b)
+      == if e != f {
+        order_of(e, f)
+      } else if c < d {
+        -1
+      } else if c > d {
+        1
+      } else {
+        order_of(a_rest, b_rest)
+      }
+  }
+}
+
 pub proof fn order_is_total(a: Form, b: Form) {
   claim a == b or is_less(a, b) or is_less(b, a)
   claim not (is_less(a, b) and is_less(b, a))
