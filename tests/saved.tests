@@ -2,7 +2,7 @@
 
 import bytes { Bytes }
 import json { Json }
-import ordinals { Ordinal, parse }
+import ordinals { Ordinal, Tree, from_tree, parse }
 import ./samples { LargeSample }
 
 data Checkpoint is Bytes, Json { current: Ordinal, visits: Map<Ordinal, Int> }
@@ -53,4 +53,14 @@ test "a coefficient may be longer than the 5,000 digits that a Nat's own JSON al
   long = parse("w^{"7".repeat(5001)}*{"9".repeat(5001)}")
   expect json.decode<Ordinal>(json.encode(long)) == long
   expect bytes.try_decode<Ordinal>(bytes.encode(long)) == long
+}
+
+test "a long chain's ordinal reads back from JSON, as a field and as a key" {
+  var chain = Tree {}
+  for _ in 0..each(1003, 100_000) { chain = Tree { children: [chain] } }
+  current = from_tree(chain)
+  checkpoint = Checkpoint { current, visits: Map.of_pairs([(current, 1)]) }
+  saved = json.encode(checkpoint)
+  expect json.decode<Checkpoint>(saved) == checkpoint
+  expect json.decode_saved<Checkpoint>(saved) == checkpoint
 }
