@@ -42,10 +42,21 @@ pub fn saved_text_reads_back(a: Ordinal) -> Bool {
 
 // JSON and other formats of text are read by `read`.
 pub fn outside_text_reads_back(a: Ordinal) -> Bool {
-  claim if reading.nesting(a.form()) <= 1000 { result }
+  claim if reading.nesting(a.form()) <= 100_000 { result }
 
-  proof reading.reading_undoes_writing(a.form(), 1000)
+  proof reading.reading_undoes_writing(a.form(), 100_000)
   Ordinal.read("{a}") is some(found) and are_equal(found, a)
+}
+
+// The limit is no higher than that either, and `parse` has the same one by default.
+pub fn outside_text_has_one_limit(text: Str) -> (Bool, Bool) {
+  spec is_allowed = reading.meaning(text, 100_000) is not none
+
+  claim result == (is_allowed, is_allowed)
+
+  is_read = Ordinal.read(text) is not none
+  _ = ordinals.parse(text) catch _ { return (is_read, false) }
+  (is_read, true)
 }
 
 // Any two ordinals compare one way, and `compare` calls them equal only if they're `==`.

@@ -59,8 +59,14 @@ test "these ordinals are in rising order" {
 }
 
 test "the limit on nesting is exact, and the caller can change it" {
-  expect parse("w^".repeat(1000) + "2") succeeds
-  expect parse("w^".repeat(1001) + "2") fails _
+  expect parse("w^".repeat(100_000) + "2") succeeds
+  expect parse("w^".repeat(100_001) + "2") fails ordinals.ParseError {
+    message: "exponents are nested deeper than max_depth, which is 100000",
+    ..,
+  }
+
+  expect parse("w^".repeat(1000) + "2", max_depth: 1000) succeeds
+  expect parse("w^".repeat(1001) + "2", max_depth: 1000) fails _
   expect parse("w^(".repeat(1_000_000)) fails _
   expect parse("w^".repeat(1001) + "2", max_depth: 1001) succeeds
   expect parse("w^(w^2)", max_depth: 1) fails ordinals.ParseError {

@@ -9,17 +9,10 @@ data Checkpoint is Bytes, Json { current: Ordinal, visits: Map<Ordinal, Int> }
 
 test "large ordinals read back as text, fields and keys" (a: LargeSample, b: LargeSample) {
   current = a.ordinal()
-  expect parse("{current}", max_depth: 100_000) == current
+  expect parse("{current}") == current
   checkpoint = Checkpoint { current, visits: Map.of_pairs([(current, 1), (b.ordinal(), 2)]) }
   expect bytes.try_decode<Checkpoint>(bytes.encode(checkpoint)) == checkpoint
-  fits_json = checkpoint.visits.all((ordinal, _) => nesting(ordinal) <= 1000)
-  expect json.try_decode<Checkpoint>(json.encode(checkpoint))
-    == if fits_json { some(checkpoint) } else { none }
-}
-
-fn nesting(ordinal: Ordinal) -> Int {
-  written = ordinal.terms().filter(term => Ordinal.one().is_less_than(term.exponent))
-  written.map(term => 1 + nesting(term.exponent)).max() else 0
+  expect json.try_decode<Checkpoint>(json.encode(checkpoint)) == checkpoint
 }
 
 test "bytes hold the written form, so what was saved earlier still reads" {
@@ -38,15 +31,27 @@ test "saved bytes that were cut short aren't read as a smaller ordinal" {
   expect bytes.try_decode<Ordinal>(saved[..each(0..saved.size)]) is none
 }
 
-test "bytes read back at any depth, and JSON up to 1,000 levels" {
-  levels = each(1000, 1001, 3000)
+test "bytes read back at any depth, and JSON up to 100,000 levels" {
+  levels = each(1000, 1001, 3000, 100_000, 100_001)
   tower = parse("w^".repeat(levels) + "2", max_depth: levels)
   expect bytes.try_decode<Ordinal>(bytes.encode(tower)) == tower
-  if levels <= 1000 {
+  if levels <= 100_000 {
     expect json.decode<Ordinal>(json.encode(tower)) == tower
   } else {
     expect json.decode<Ordinal>(json.encode(tower)) fails _
   }
+}
+
+test "JSON that's too deep is refused with the limit, as a field and as a key" {
+  deep = json.encode("w^".repeat(100_001) + "2")
+  text = each(`{"current":` + deep + `,"visits":{}}`, `{"current":"1","visits":{` + deep + `:1}}`)
+
+  _ = json.decode<Checkpoint>(text) catch problem {
+    expect "{problem.reason}".contains("nested at most 100000 deep")
+    return
+  }
+
+  expect false
 }
 
 test "a coefficient may be longer than the 5,000 digits that a Nat's own JSON allows" {

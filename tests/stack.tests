@@ -1,6 +1,7 @@
-// Uses the deepest texts. test/targets.sh also runs this file as JavaScript and as Wasm, where a
-// recursion through their exponents would overflow the stack.
+// Uses the deepest texts that are accepted by default. test/targets.sh also runs this file as
+// JavaScript and as Wasm, where a recursion through their exponents would overflow the stack.
 
+import json
 import ordinals { Ordinal, parse }
 
 const depth = 100_000
@@ -21,18 +22,39 @@ fn nested(inner: Str, closing: Str, levels: Size) -> Text {
   "w^(".repeat(levels) + inner + closing.repeat(levels)
 }
 
-test "the deepest texts can be used without a panic" {
-  set_time_limit(120s)
-  shape = each(Shape.all)
-  ordinal = parse(shape.written(2), depth)
-  same = parse(shape.written(2), depth)
-  larger = parse(shape.written(3), depth)
+fn check_usable(text: Str, written: Str, larger_text: Str) {
+  ordinal = parse(text)
+  same = json.decode<Ordinal>(json.encode(text))
+  larger = parse(larger_text)
   expect ordinal == same and ordinal != larger
   expect ordinal.compare(same) == 0 and ordinal.compare(larger) == -1
-  expect "{ordinal}" == shape.written(2)
+  expect "{ordinal}" == written and json.encode(same) == json.encode(written)
 
   // A small Set may not hash its items.
   var seen = Set.of(List.filled_by(100, n => Ordinal.from_int(n)))
   seen.extend([ordinal, same, larger])
   expect seen.size == 102
+}
+
+test "the deepest texts can be used without a panic" {
+  set_time_limit(120s)
+  shape = each(Shape.all)
+  check_usable(shape.written(2), shape.written(2), shape.written(3))
+}
+
+test "so can the deepest one that has no parentheses" {
+  set_time_limit(120s)
+  check_usable("w^".repeat(depth) + "2", Shape.chain.written(2), "w^".repeat(depth) + "3")
+}
+
+// Each fork starts a new tower, so this is the shape that's deepest in memory for its length.
+test "so can a text that forks again and again" {
+  set_time_limit(120s)
+  var text = "w^2"
+  for _ in 0..9 {
+    branch = nested(text, ")", 127)
+    text = "w^({branch} + 1) + w^({branch})"
+  }
+
+  check_usable(text, text, "{text} + 1")
 }
