@@ -28,7 +28,7 @@ For a longer tour, with a buggy retry and a hydra, run `stet run demo/main.stet`
 | `Ordinal.zero()`, `one()`, `omega()`, `from_int(n)`, `from_nat(n)`, `omega_to(a)` | Make an ordinal. Coefficients are `big.Nat`s, so nothing overflows. `from_int` panics on a negative number. |
 | `"{a}"`, `parse(text)` | Write and read the normal form. JSON and bytes hold the same text. |
 | `a == b`, `a.is_less_than(b)`, `a.compare(b)` | Compare. An ordinal can also be a Map's key. |
-| `a.terms()`, `is_zero()`, `is_finite()`, `is_limit()`, `to_int()`, `to_nat()` | Look inside. |
+| `a.terms()`, `is_zero()`, `is_finite()`, `is_limit()`, `to_int()`, `to_nat()` | Look inside. `terms()` gives a `Frozen` list, which it may have to build for an ordinal that's 100 or more deep. |
 | `a.add(b)`, `a.mul(b)`, `a.pow(b)` | Order matters: `1 + w`, `2*w` and `2^w` are all `w`. |
 | `a.checked_sub(b)` | The `r` for which `b + r` is `a`, or none if `b` is larger. |
 | `a.div_rem(b)` | The `q` and `r < b` for which `b*q + r` is `a`, or none if `b` is 0. |
@@ -41,9 +41,10 @@ For a longer tour, with a buggy retry and a hydra, run `stet run demo/main.stet`
 
 ## Sizes
 - `pow` fails with `TooLarge` if a finite base's power needs more than `max_size` bits in its coefficient, or an infinite base's multiplies out to more than that many terms. The default is 1,000,000, so pass more if you want more. A refusal costs at most a few times what a power at the limit does. Limit the length of outside operands, since `max_size` counts terms and bits, and not memory. Each term can be as long as the operands.
-- `parse` refuses exponents that are nested over 1,000 deep, unless you pass a larger `max_depth`. Reading JSON always has that limit, though writing it doesn't, so save a deeper ordinal as bytes. Limit the length of outside text yourself.
-- Reading bytes has no limit on depth, so forged bytes can hold an ordinal that overflows the stack. Take ordinals from strangers as text or JSON.
-- Comparing, printing and `from_tree` recurse. A native program has stack for 100,000 levels, and panics somewhere above that.
+- `parse` refuses exponents that are nested over 100,000 deep, unless you pass another `max_depth`. Reading JSON always has that limit, though writing it doesn't, so save a deeper ordinal as bytes. Limit the length of outside text yourself.
+- The limit is 100,000 in native, JavaScript and Wasm builds alike. On each, whatever it allows can be compared, printed and used as a key.
+- Reading bytes has no limit on depth, so forged bytes can hold an ordinal that overflows the stack in any code of yours that recurses through its `terms()`. Take ordinals from strangers as text or JSON.
+- `from_tree` recurses. A native program has stack for 100,000 levels, and panics somewhere above that. JavaScript and Wasm have far less, so there call `from_bag` in a loop for a deep tree, and walk an outside ordinal's exponents in a loop too.
 - A comparison can take as long as writing the ordinal out, even where its parts share memory. So a tree of your own that shares subtrees costs as much as one that doesn't.
 
 ## What's proved
@@ -51,7 +52,7 @@ These hold for every call that returns, so they don't rule out running out of st
 
 **Order and text**
 - Every ordinal is in normal form. Any two compare in exactly one way, comparison is transitive, and it agrees with `==`.
-- Two ordinals have the same text exactly when they're equal. `parse` reads that text back, if it's within `max_depth`. So does the reader that JSON uses, up to 1,000 levels, and the one for saved bytes, at any depth.
+- Two ordinals have the same text exactly when they're equal. `parse` reads that text back, if it's within `max_depth`. So does the reader that JSON uses, up to 100,000 levels and no further, and the one for saved bytes, at any depth.
 - `parse` accepts just the texts that the grammar in theory/reading.stet does, with the same meaning.
 - `to_int` gives the ordinal's exact value, and gives none only for one that's above the largest Int.
 
@@ -77,7 +78,8 @@ These hold for every call that returns, so they don't rule out running out of st
 - That equal ordinals are the same key in a Map or a Set.
 - The wording of failures, and where a `ParseError` points.
 - That order, sums, natural sums, products, powers, division, bags and trees agree with a slow, plain model.
-- That the deepest ordinal that there's stack to save reads back from bytes.
-- Large inputs: 200,000 terms or digits, and 100,000 levels. Nothing is proved about time.
+- That the deepest texts can be compared, printed and used as keys without running out of stack, natively and as JavaScript and Wasm in node.
+- That an ordinal with a million levels reads back from bytes.
+- Large inputs: 200,000 terms or digits, a million bits, and 100,000 levels. Nothing is proved about time, including that of a refusal by `pow`.
 
 That no run of ordinals falls forever is a classical theorem, which isn't proved here. And a check only covers the run that it sees, so it doesn't prove that your process stops on other inputs.

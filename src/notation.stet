@@ -5,15 +5,15 @@ part of ordinals
 // Says what's wrong with a text, and where.
 pub type ParseError = scan.ParseError
 
-// Comparing and printing recurse into exponents, so text from outside could otherwise nest them
-// deeply enough to overflow the stack.
-pub const default_max_depth = 1000
+// It's the same on every target, since comparing, printing and hashing need little stack.
+pub const default_max_depth = 100_000
 
 const digits = ascii_set("0123456789")
 
 // JSON and other formats hold an ordinal as its written form.
 pub Ordinal is Shown, FromText {
-  misfit = "must be an ordinal, such as w^2*3 + 1"
+  // A format has just this one message for whatever `read` refuses.
+  misfit = "must be an ordinal, such as w^2*3 + 1, with exponents nested at most 100000 deep"
 
   fn text(self) -> Text {
     claim result == written(@form())

@@ -1,6 +1,7 @@
 // Runs each operation on wide, deep and long inputs, and prints how long it took.
 
 import bytes
+import json
 import ordinals { Ordinal, Tree, check_descent, from_bag, from_tree, from_tuple, parse }
 
 const width = 200_000
@@ -35,7 +36,8 @@ fn try_deep() {
   for _ in 0..height { chain = Tree { children: [chain] } }
   tower = from_tree(chain)
   timed("deep comparison", () => tower.is_less_than(Ordinal.omega_to(tower)))
-  timed("deep written form", () => parse("{tower}", max_depth: height) == tower)
+  timed("deep written form", () => parse("{tower}") == tower)
+  timed("deep JSON", () => json.try_decode<Ordinal>(json.encode(tower)) == tower)
   timed("deep saved form", () => bytes.try_decode<Ordinal>(bytes.encode(tower)) == tower)
   timed("deep power", () => Ordinal.from_int(2).pow(tower) == Ordinal.omega_to(tower))
 }
