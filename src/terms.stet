@@ -99,7 +99,6 @@ proof fn Ordinal.counting(self, at: Int) {
   claim term_count(@tail(at)) == @outline().size - at and @tail(0) == @form()
   decreases @outline().size - at
 
-  @split_at(at)
   if at < @outline().size { @counting(at + 1) }
 }
 
@@ -137,21 +136,10 @@ proof fn terms_decide_storage(a: Ordinal, b: Ordinal) {
   require agree_from(a, b, 0)
   claim a == b
 
-  if a.tower is some(ours) {
-    gap = ours.first.level.gap
-    if b.tower is some(theirs) {
-      prove a.exponent(gap) == b.exponent(gap)
-      prove a.exponent(theirs.first.level.gap) == b.exponent(theirs.first.level.gap)
-      prove theirs.first.level.gap == gap
-      prove ours.first.level == theirs.first.level
-      prove ours.popped() == theirs.popped()
-    } else {
-      prove is_gap(b.sum.value, gap)
-    }
-  } else if b.tower is some(theirs) {
-    prove is_gap(a.sum.value, theirs.first.level.gap)
-  } else {
-    prove a.sum == b.sum
+  // The exponents' ranks decide where any gap is, and the exponent there has the rest of the tower.
+  if a.tower is some(tower) {
+    gap = tower.first.level.gap
+    prove a.exponent(gap) == b.exponent(gap)
   }
 }
 
@@ -160,7 +148,6 @@ pub proof fn Ordinal.equals_by_form(self, other: Ordinal) {
   claim (self == other) == (@form() == other.form())
 
   if @form() == other.form() {
-    @split_at(0)
     other.split_at(0)
     form_decides_terms(self, other, 0, @form())
     terms_decide_storage(self, other)

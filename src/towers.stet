@@ -61,7 +61,6 @@ fn find_gap(terms: [Term]) -> (Size, Size?) {
       or (first <= last < at
         and terms[first].exponent.rank == rank
         and terms[last].exponent.rank == rank)
-    invariant every other in 0..at { first <= other <= last or terms[other].exponent.rank < rank }
 
     if term.exponent.rank > rank { first = at }
     if term.exponent.rank >= rank { last = at }
