@@ -39,6 +39,8 @@ For a longer tour, with a buggy retry and a hydra, run `stet run demo/main.stet`
 | `check_descent(run)` | Fails with the first step that doesn't decrease, and its two ordinals. |
 | `Descent.new(start)`, `step_to(next)` | The same check, made while the process runs. |
 
+Every version of this package saves the same text. So if Stet asks after an upgrade whether your saved ordinals still read as they did, answer with the `stet accept` command that it prints for `:same`.
+
 ## Sizes
 - `pow` fails with `TooLarge` if a finite base's power needs more than `max_size` bits in its coefficient, or an infinite base's multiplies out to more than that many terms. The default is 1,000,000, so pass more if you want more. A refusal costs at most a few times what a power at the limit does. Limit the length of outside operands, since `max_size` counts terms and bits, and not memory. Each term can be as long as the operands.
 - `parse` refuses exponents that are nested over 100,000 deep, unless you pass another `max_depth`. Reading JSON always has that limit, though writing it doesn't, so save a deeper ordinal as bytes. Limit the length of outside text yourself.
