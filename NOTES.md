@@ -1,7 +1,7 @@
 # Notes
 
 ## Open questions
-- **Is one depth limit on every target worth some speed?** A package can't give JavaScript and Wasm a lower limit unless each program that imports it marks it `trusted`. So deep ordinals are stored in a way that's safe on all targets (src/towers.stet), which makes work on small ones 10 to 30% slower, and on very deep ones several times slower. If asking for that trust is acceptable, a limit for each target would win this back.
+None.
 
 ## Rules that must always hold
 1. Every ordinal has one written form: equal ordinals look the same, and different ones don't.
@@ -14,6 +14,9 @@
 8. A finite base's power, unless it's 0 or 1, is refused exactly when its coefficient needs more than `max_size` bits.
 9. An ordinal that's nested up to 100,000 deep reads back from the JSON that was written for it.
 10. No text or JSON that's accepted by default is too deep to compare, print or use as a key, on any target.
+11. The natural product ignores order and grouping, distributes over the natural sum, and falls when either factor does, unless the other is 0.
+12. If rules pass the check, then using any of them once, anywhere in any expression that the measure fits, lowers that expression's ordinal.
+13. No text of an expression, a measure or rules causes a panic, on any target.
 
 ## Other rules
 - Division is left division: the divisor times the quotient, in that order, plus the remainder.
@@ -31,3 +34,13 @@
 - A shorter tuple is measured as if it had zeros in front.
 - A run with fewer than two ordinals passes the descent check, and a run needn't end at 0.
 - A step that a `Descent` refuses changes nothing, and isn't counted.
+- The limit on depth is the same on every target, though that costs some speed.
+- A label with no children has no parentheses, so `a()` is malformed. So are `? x`, `?x(a)`, and a variable outside a rule.
+- Tabs count as spaces, and lines may end in CR LF. A lone expression may span lines, but a rule or a label's formula may not.
+- Building an expression in code fails if its label isn't a name.
+- A child may be called `w`, or have a label's name. Only inside brackets is `w` the ordinal.
+- A measure's faults are reported in this order: the first in its text, then a missing floor, then the first label whose formula doesn't rise.
+- Reading a measure works out its floor, so that too can fail as too large.
+- The label that a measure doesn't fit is the first in reading order. It's looked for before any arithmetic on that expression or rule.
+- Each rule has its own variables. A failing product lists them in the order in which the rule first uses them.
+- `max_work` covers a whole call, and not each rule. A check stops at the first rule that fails or is too large.
