@@ -24,6 +24,7 @@ import ./theory/division { quotient_of }
 import ./theory/forms { is_less, is_normal, order_of }
 import ./theory/measures { bag_form, tuple_form }
 import ./theory/natural { merged }
+import ./theory/natural_products { multiplied, scaled_by }
 import ./theory/powers { raised, repeated }
 import ./theory/products { times }
 import ./theory/reading {

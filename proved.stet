@@ -7,6 +7,7 @@ import ./theory/forms
 import ./theory/limits { precedes }
 import ./theory/measures
 import ./theory/natural
+import ./theory/natural_products
 import ./theory/powers
 import ./theory/products
 import ./theory/reading
@@ -285,6 +286,46 @@ pub fn natural_sum_keeps_order(a: Ordinal, b: Ordinal, c: Ordinal) -> Bool {
   if not b.is_less_than(c) { return true }
   proof natural.merged_keeps_order(a.form(), b.form(), c.form())
   a.natural_sum(b).is_less_than(a.natural_sum(c))
+}
+
+pub fn natural_product_ignores_order(a: Ordinal, b: Ordinal, c: Ordinal) -> Bool {
+  claim result
+
+  proof natural_products.multiplied_is_commutative(a.form(), b.form())
+  proof natural_products.multiplied_is_associative(a.form(), b.form(), c.form())
+  are_equal(a.natural_product(b), b.natural_product(a))
+    and are_equal(a.natural_product(b).natural_product(c), a.natural_product(b.natural_product(c)))
+}
+
+pub fn natural_product_distributes(a: Ordinal, b: Ordinal, c: Ordinal) -> Bool {
+  claim result
+
+  proof natural_products.multiplied_distributes(a.form(), b.form(), c.form())
+  are_equal(
+    a.natural_product(b.natural_sum(c)),
+    a.natural_product(b).natural_sum(a.natural_product(c)),
+  )
+}
+
+// Progress in either factor is never lost, unless the other is 0.
+pub fn natural_product_keeps_order(a: Ordinal, b: Ordinal, c: Ordinal) -> Bool {
+  claim result
+
+  if a.is_zero() { return a.natural_product(b).is_zero() }
+  if not b.is_less_than(c) { return true }
+  proof natural_products.multiplied_keeps_order(a.form(), b.form(), c.form())
+  a.natural_product(b).is_less_than(a.natural_product(c))
+    and b.natural_product(a).is_less_than(c.natural_product(a))
+}
+
+// Every ordinal is a natural sum of powers of w, so this and the laws above decide every product.
+pub fn natural_product_adds_exponents(a: Ordinal, b: Ordinal) -> Bool {
+  claim result
+
+  are_equal(
+    Ordinal.omega_to(a).natural_product(Ordinal.omega_to(b)),
+    Ordinal.omega_to(a.natural_sum(b)),
+  )
 }
 
 // Of two tuples of one length, the one that's smaller at their first difference gets the smaller

@@ -1,4 +1,4 @@
-// The natural sum, which is also called the Hessenberg sum.
+// The natural sum and product, which are also named after Hessenberg.
 
 part of ordinals
 
@@ -39,4 +39,80 @@ pub fn Ordinal.natural_sum(self, other: Ordinal) -> Ordinal {
   proof @split_at(i)
   proof other.split_at(j)
   if i < ours.size { joined(terms, self, i) } else { joined(terms, other, j) }
+}
+
+// Multiplies the two as if they were polynomials in w, and adds exponents by the natural sum. Order
+// doesn't matter, and it falls whenever either factor does, unless the other is 0.
+pub fn Ordinal.natural_product(self, other: Ordinal) -> Ordinal {
+  claim result.form() == multiplied(@form(), other.form())
+
+  proof natural_products.multiplied_is_commutative(@form(), other.form())
+  if @outline().size <= other.outline().size {
+    other.times_terms(@terms())
+  } else {
+    @times_terms(other.terms())
+  }
+}
+
+fn Ordinal.times_terms(self, factors: [Term]) -> Ordinal {
+  proved require is_normal(form_of(factors))
+  claim result.form() == multiplied(form_of(factors), @form())
+  decreases factors.size
+
+  if factors.is_empty() { return Ordinal.zero() }
+  if factors.size == 1 { return @times_term(factors[0]) }
+
+  // Merging halves copies each term log n times, where a running total would copy it n times.
+  middle = factors.size / 2
+  proof halves_merge(factors, middle)
+  proof natural_products.sums_multiply(
+    form_of(factors[..middle]),
+    form_of(factors[middle..]),
+    @form(),
+  )
+  @times_terms(factors[..middle]).natural_sum(@times_terms(factors[middle..]))
+}
+
+fn Ordinal.times_term(self, factor: Term) -> Ordinal {
+  spec e = factor.exponent.form()
+  spec c = factor.coefficient.value()
+
+  proved require c > 0
+  claim result.form() == scaled_by(e, c, @form())
+
+  proof natural_products.scaled_is_normal(e, c, @form())
+  proof @split_at(0)
+  var terms = List<Term>()
+  for at, term in @terms() {
+    invariant scaled_by(e, c, @form()) == followed_by(terms, scaled_by(e, c, @tail(at)))
+
+    proof @split_at(at)
+    product = Term {
+      exponent: factor.exponent.natural_sum(term.exponent),
+      coefficient: factor.coefficient.mul(term.coefficient),
+    }
+
+    proof pushing(terms, product, scaled_by(e, c, @tail(at + 1)))
+    terms.push(product)
+  }
+
+  proof joining(terms, [])
+  of_terms(terms)
+}
+
+proof fn halves_merge(terms: [Term], middle: Int) {
+  require is_normal(form_of(terms)), 0 <= middle <= terms.size
+  claim is_normal(form_of(terms[..middle])) and is_normal(form_of(terms[middle..]))
+  claim merged(form_of(terms[..middle]), form_of(terms[middle..])) == form_of(terms)
+
+  if middle > 0 {
+    halves_merge(terms[1..], middle - 1)
+    prove terms[..middle][1..] == terms[1..][..middle - 1]
+    natural_products.first_term_stays(
+      terms[0].exponent.form(),
+      terms[0].coefficient.value(),
+      form_of(terms[1..][..middle - 1]),
+      form_of(terms[middle..]),
+    )
+  }
 }

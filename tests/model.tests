@@ -38,6 +38,10 @@ pub fn Plain.mul(self, other: Plain) -> Plain {
   product
 }
 
+pub fn Plain.natural_product(self, other: Plain) -> Plain {
+  of_powers(@powers.flat_map(p => other.powers.map(q => of_powers(p.powers + q.powers))))
+}
+
 // Multiplies by self^(w^p) for each w^p in the exponent.
 pub fn Plain.pow(self, exponent: Plain) -> Plain {
   var product = omega_to(Plain {})

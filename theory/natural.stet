@@ -21,8 +21,10 @@ pub spec fn agree_above(a: Form, b: Form, exponent: Form) -> Bool {
   }
 }
 
-proof fn merged_is_normal(a: Form, b: Form) {
+pub proof fn merged_is_normal(a: Form, b: Form) {
   require is_normal(a), is_normal(b)
+
+  about merged(a, b)
   claim is_normal(merged(a, b))
 
   if a is :term(e, _, a_rest) and b is :term(f, _, b_rest) {

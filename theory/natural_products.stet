@@ -1,0 +1,207 @@
+// The natural product, and the laws that let it and the natural sum be used as in school algebra.
+
+import ./forms {
+  Form, is_below_power, is_less, is_normal, one, order_is_total, order_is_transitive,
+}
+import ./natural { merged, merged_is_associative, merged_is_commutative, merged_keeps_order }
+
+// The natural product of w^e*c and b.
+pub spec fn scaled_by(e: Form, c: Int, b: Form) -> Form {
+  :term(f, d, rest) = b else return :zero
+  :term(merged(e, f), c * d, scaled_by(e, c, rest))
+}
+
+// The natural product multiplies each term of a by each term of b.
+pub spec fn multiplied(a: Form, b: Form) -> Form {
+  :term(e, c, rest) = a else return :zero
+  merged(scaled_by(e, c, b), multiplied(rest, b))
+}
+
+pub spec fn is_at_most(a: Form, b: Form) -> Bool { a == b or is_less(a, b) }
+
+pub proof fn first_term_stays(e: Form, c: Int, a: Form, b: Form) {
+  require is_below_power(merged(a, b), e)
+  claim is_below_power(a, e) and merged(:term(e, c, a), b) == :term(e, c, merged(a, b))
+
+  if b is :term(g, _, _) {
+    order_is_total(e, g)
+    if a is :term(f, _, _) {
+      order_is_total(f, g)
+      order_is_transitive(f, g, e)
+      order_is_transitive(g, f, e)
+    }
+  }
+}
+
+pub proof fn sums_regroup(a: Form, b: Form, c: Form, d: Form) {
+  require is_normal(a), is_normal(b), is_normal(c), is_normal(d)
+  claim merged(merged(a, b), merged(c, d)) == merged(merged(a, c), merged(b, d))
+
+  merged_is_associative(a, b, merged(c, d))
+  merged_is_associative(b, c, d)
+  merged_is_commutative(b, c)
+  merged_is_associative(c, b, d)
+  merged_is_associative(a, c, merged(b, d))
+}
+
+pub proof fn sums_keep_order(a: Form, b: Form, c: Form, d: Form) {
+  require is_normal(a), is_normal(b), is_normal(c), is_normal(d), is_at_most(a, c), is_at_most(b, d)
+  claim (a == c and b == d) or is_less(merged(a, b), merged(c, d))
+
+  if b != d { merged_keeps_order(a, b, d) }
+  if a != c { merged_keeps_order(d, a, c) }
+  merged_is_commutative(a, d)
+  merged_is_commutative(c, d)
+  order_is_transitive(merged(a, b), merged(a, d), merged(c, d))
+}
+
+pub proof fn scaled_is_normal(e: Form, c: Int, b: Form) {
+  require is_normal(e), c > 0, is_normal(b)
+
+  about scaled_by(e, c, b)
+  claim is_normal(scaled_by(e, c, b))
+
+  if b is :term(f, _, rest) {
+    scaled_is_normal(e, c, rest)
+    if rest is :term(g, _, _) { merged_keeps_order(e, g, f) }
+  }
+}
+
+pub proof fn multiplied_is_normal(a: Form, b: Form) {
+  require is_normal(a), is_normal(b)
+
+  about multiplied(a, b)
+  claim is_normal(multiplied(a, b))
+
+  if a is :term(_, _, rest) { multiplied_is_normal(rest, b) }
+}
+
+proof fn scaled_distributes(e: Form, c: Int, a: Form, b: Form) {
+  require is_normal(e), is_normal(a), is_normal(b)
+  claim scaled_by(e, c, merged(a, b)) == merged(scaled_by(e, c, a), scaled_by(e, c, b))
+
+  if a is :term(f, _, a_rest) and b is :term(g, _, b_rest) {
+    order_is_total(f, g)
+    order_is_total(merged(e, f), merged(e, g))
+    if f == g {
+      scaled_distributes(e, c, a_rest, b_rest)
+    } else if is_less(g, f) {
+      merged_keeps_order(e, g, f)
+      scaled_distributes(e, c, a_rest, b)
+    } else {
+      merged_keeps_order(e, f, g)
+      scaled_distributes(e, c, a, b_rest)
+    }
+  }
+}
+
+pub proof fn multiplied_distributes(a: Form, b: Form, c: Form) {
+  require is_normal(a), is_normal(b), is_normal(c)
+  claim multiplied(a, merged(b, c)) == merged(multiplied(a, b), multiplied(a, c))
+
+  if a is :term(e, n, rest) {
+    multiplied_distributes(rest, b, c)
+    scaled_distributes(e, n, b, c)
+    sums_regroup(scaled_by(e, n, b), scaled_by(e, n, c), multiplied(rest, b), multiplied(rest, c))
+  }
+}
+
+proof fn multiplied_by_term(a: Form, e: Form, c: Int) {
+  require is_normal(a), is_normal(e), c > 0
+  claim multiplied(a, :term(e, c, :zero)) == scaled_by(e, c, a)
+
+  if a is :term(f, d, rest) {
+    multiplied_by_term(rest, e, c)
+    merged_is_commutative(e, f)
+    scaled_is_normal(e, c, a)
+    first_term_stays(merged(e, f), c * d, :zero, scaled_by(e, c, rest))
+  }
+}
+
+pub proof fn multiplied_by_zero(a: Form) { claim multiplied(a, :zero) == :zero }
+
+pub proof fn multiplied_is_commutative(a: Form, b: Form) {
+  require is_normal(a), is_normal(b)
+  claim multiplied(a, b) == multiplied(b, a)
+
+  multiplied_by_zero(a)
+  if b is :term(e, c, rest) {
+    multiplied_is_commutative(a, rest)
+    first_term_stays(e, c, :zero, rest)
+    multiplied_distributes(a, :term(e, c, :zero), rest)
+    multiplied_by_term(a, e, c)
+  }
+}
+
+pub proof fn sums_multiply(a: Form, b: Form, c: Form) {
+  require is_normal(a), is_normal(b), is_normal(c)
+  claim multiplied(merged(a, b), c) == merged(multiplied(a, c), multiplied(b, c))
+
+  multiplied_distributes(c, a, b)
+  multiplied_is_commutative(c, merged(a, b))
+  multiplied_is_commutative(c, a)
+  multiplied_is_commutative(c, b)
+}
+
+proof fn scaled_twice(e: Form, c: Int, f: Form, d: Int, a: Form) {
+  require is_normal(e), is_normal(f), is_normal(a)
+  claim scaled_by(e, c, scaled_by(f, d, a)) == scaled_by(merged(e, f), c * d, a)
+
+  if a is :term(g, _, rest) {
+    scaled_twice(e, c, f, d, rest)
+    merged_is_associative(e, f, g)
+  }
+}
+
+proof fn scaled_product(e: Form, c: Int, a: Form, b: Form) {
+  require is_normal(e), is_normal(a), is_normal(b)
+  claim scaled_by(e, c, multiplied(a, b)) == multiplied(scaled_by(e, c, a), b)
+
+  if a is :term(f, d, rest) {
+    scaled_product(e, c, rest, b)
+    scaled_distributes(e, c, scaled_by(f, d, b), multiplied(rest, b))
+    scaled_twice(e, c, f, d, b)
+  }
+}
+
+pub proof fn multiplied_is_associative(a: Form, b: Form, c: Form) {
+  require is_normal(a), is_normal(b), is_normal(c)
+  claim multiplied(multiplied(a, b), c) == multiplied(a, multiplied(b, c))
+
+  if a is :term(e, n, rest) {
+    multiplied_is_associative(rest, b, c)
+    sums_multiply(scaled_by(e, n, b), multiplied(rest, b), c)
+    scaled_product(e, n, b, c)
+  }
+}
+
+proof fn scaled_keeps_order(e: Form, c: Int, a: Form, b: Form) {
+  require is_normal(e), c > 0, is_normal(a), is_normal(b), is_less(a, b)
+  claim is_less(scaled_by(e, c, a), scaled_by(e, c, b))
+
+  if a is :term(f, m, a_rest) and b is :term(g, n, b_rest) {
+    if f != g {
+      merged_keeps_order(e, f, g)
+    } else if m == n {
+      scaled_keeps_order(e, c, a_rest, b_rest)
+    }
+  }
+}
+
+pub proof fn multiplied_keeps_order(a: Form, b: Form, c: Form) {
+  require is_normal(a), is_normal(b), is_normal(c), a != :zero, is_less(b, c)
+  claim is_less(multiplied(a, b), multiplied(a, c)) and is_less(multiplied(b, a), multiplied(c, a))
+
+  multiplied_is_commutative(a, b)
+  multiplied_is_commutative(a, c)
+  if a is :term(e, n, rest) {
+    scaled_keeps_order(e, n, b, c)
+    if rest != :zero { multiplied_keeps_order(rest, b, c) }
+    sums_keep_order(
+      scaled_by(e, n, b),
+      multiplied(rest, b),
+      scaled_by(e, n, c),
+      multiplied(rest, c),
+    )
+  }
+}
