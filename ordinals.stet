@@ -16,6 +16,7 @@ part src/division
 part src/powers
 part src/natural
 part src/measures
+part src/rewriting/expressions
 
 import big { Nat }
 import scan

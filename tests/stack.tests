@@ -2,7 +2,7 @@
 // JavaScript and as Wasm, where a recursion through their exponents would overflow the stack.
 
 import json
-import ordinals { Ordinal, parse }
+import ordinals { Expression, Ordinal, ParseError, parse, parse_expression }
 
 const depth = 100_000
 
@@ -57,4 +57,19 @@ test "so can a text that forks again and again" {
   }
 
   check_usable(text, text, "{text} + 1")
+}
+
+test "a deep expression is read and printed" {
+  set_time_limit(120s)
+  (opening, closing) = each(("try(", ")"), ("cons(a, ", ")"), ("snoc(", ", a)"))
+  text = opening.repeat(depth) + "done" + closing.repeat(depth)
+  expect "{parse_expression(text)}" == text
+  expect parse_expression("f({text}") fails ParseError { .. }
+}
+
+test "a long list is built in code" {
+  set_time_limit(120s)
+  var list = Expression("nil")
+  for _ in 0..depth { list = Expression("cons", [Expression("a"), list]) }
+  expect "{list}" == "cons(a, ".repeat(depth) + "nil" + ")".repeat(depth)
 }

@@ -1,0 +1,98 @@
+// Expressions, and their text. Nothing here recurses, so none is too deep for the stack.
+
+part of ordinals
+
+// A label with ordered children, such as mul(mul(a, b), c). Its copies share their memory.
+//
+// It has no `==`, since that would recurse. Compare two by their texts.
+pub type Expression { pub readonly label: Text, pub readonly children: Frozen<List<Expression>> }
+
+// An expression with this label couldn't be read back from its text.
+pub data NotAName { label: Text }
+
+NotAName is Shown {
+  fn text(self) -> Text {
+    "the label \"{@label}\" isn't an ASCII letter followed by any letters, digits or underscores"
+  }
+}
+
+const name_characters = ascii_set_where(c => c is 'a'..='z' | 'A'..='Z' | '0'..='9' | '_')
+
+pub fn Expression.new(label: Str, take children: List<Expression> = []) -> Expression
+    fails NotAName {
+  if not is_name(label) { fail NotAName { label } }
+  Expression { label, children: Frozen.of(children) }
+}
+
+fn is_name(text: Str) -> Bool {
+  text.get(0) is some(first) and first.is_letter() and text.bytes.all(c => name_characters.has(c))
+}
+
+pub Expression is Shown {
+  fn text(self) -> Text {
+    var out = copy @label
+
+    // Each list of children that's being written, and how many of them have been begun.
+    var open: List<(Frozen<List<Expression>>, Size)> = [(@children, 0)]
+    while open.pop() is some((children, at)) {
+      if children.get(at) is some(child) {
+        out.add(if at == 0 { "(" } else { ", " })
+        out.add(child.label)
+        open.push((children, at + 1))
+        open.push((child.children, 0))
+      } else if at > 0 {
+        out.add(")")
+      }
+    }
+
+    out
+  }
+}
+
+// Reads a text such as "mul(mul(a, b), c)", at any depth. Spaces between its parts are ignored.
+pub fn parse_expression(text: Str) -> Expression fails ParseError {
+  var input = scan.new(text)
+  expression = read_expression(edit input)
+  input.expect_end()
+  expression
+}
+
+// A label whose `)` hasn't been read yet.
+type OpenLabel { label: Text, children: List<Expression> = [] }
+
+fn read_expression(edit input: scan.Scanner) -> Expression fails ParseError {
+  var open = List<OpenLabel>()
+  loop {
+    label = read_name(edit input, "expected a label")
+    if input.eat_token("(") {
+      open.push(OpenLabel { label })
+      continue
+    }
+
+    var finished = Expression { label, children: Frozen.of([]) }
+    loop {
+      var parent = open.pop() else return finished
+      parent.children.push(finished)
+      if input.eat_token(",") {
+        open.push(parent)
+        break
+      }
+
+      if not input.eat_token(")") { fail input.error("expected , or )") }
+      finished = Expression { label: parent.label, children: Frozen.of(parent.children) }
+    }
+  }
+}
+
+fn read_name(edit input: scan.Scanner, if_missing: Str) -> Text fails ParseError {
+  start = token_start(edit input)
+  name = input.eat_while(name_characters)
+  if not is_name(name) { fail input.error_at(start, if_missing) }
+  name
+}
+
+// Skips spaces, and returns the offset of what follows them.
+fn token_start(edit input: scan.Scanner) -> Size {
+  _ = input.skip_to_token()
+  input.offset()
+}
