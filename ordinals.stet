@@ -17,6 +17,7 @@ part src/powers
 part src/natural
 part src/measures
 part src/rewriting/expressions
+part src/rewriting/polynomials, src/rewriting/budget
 
 import big { Nat }
 import scan

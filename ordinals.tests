@@ -33,3 +33,28 @@ test "the largest Int converts back, and nothing above it does" {
   expect largest.to_int() == Int.max_value()
   expect largest.add(parse(each("1", "9223372036854775810", "w"))).to_int() is none
 }
+
+// Returns (w + x + y)^2, where x and y are the variables 0 and 1.
+fn sample_square(edit budget: Budget) -> Polynomial {
+  var sum = Polynomial.of_constant(Ordinal.omega(), edit budget)
+  for variable in reverse 0..2 {
+    sum = sum.add(Polynomial.of_variable(variable, edit budget), edit budget)
+  }
+
+  sum.mul(sum, edit budget)
+}
+
+test "a product of polynomials collects like terms, and keeps them in order" {
+  var budget = Budget { max_work: default_max_work }
+  square = sample_square(edit budget)
+  expect square.constant() == parse("w^2")
+
+  // The products of variables are 1, x, x^2, y, x*y and y^2.
+  expect square.monomials.map(monomial => "{monomial.variables}: {monomial.coefficient}")
+    == ["0: w^2", "1: w*2", "2: 1", "w: w*2", "w + 1: 2", "w*2: 1"]
+}
+
+test "arithmetic on polynomials stops when its budget runs out" {
+  var budget = Budget { max_work: 10_000 }
+  expect sample_square(edit budget) fails TooMuchWork { max_work: 10_000 }
+}

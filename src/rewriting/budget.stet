@@ -1,0 +1,60 @@
+// Limits the work of measuring and checking.
+//
+// A limit on the size of each value wouldn't be enough, since a short text can ask for a great many
+// values that are each just under it.
+
+part of ordinals
+
+// The answer is too large to work out in `max_work` steps. That says nothing about whether the
+// rules would pass.
+pub data TooMuchWork { max_work: Size }
+
+TooMuchWork is Shown {
+  fn text(self) -> Text {
+    "the answer is too large to work out within max_work, which is {@max_work}"
+  }
+}
+
+// A step is about the work of adding or multiplying two 64-bit words.
+pub const default_max_work = 2_000_000_000
+
+// What a term or a polynomial counts as, apart from its digits.
+const words_per_term = 32
+
+// Without this charge, a call could fill many gigabytes before it ran out of steps.
+const steps_per_held_word = 32
+
+// `held` counts the words of the values that are still in use.
+type Budget { max_work: Size, spent: Size = 0, held: Size = 0 }
+
+fn Budget.spend(edit self, steps: Natural, words: Size = 0) fails TooMuchWork {
+  if steps > @max_work - @spent - (@held + words) * steps_per_held_word {
+    fail TooMuchWork { max_work: @max_work }
+  }
+
+  @spent += steps
+  @held += words
+}
+
+// Pays for making and holding an ordinal. Parts that share memory count each time, since comparing
+// or printing it visits them each time.
+fn Budget.pay_for(edit self, ordinal: Ordinal) fails TooMuchWork {
+  var sum = ordinal, pending = List<Ordinal>()
+  loop {
+    for at, term in sum.outline() {
+      words = words_per_term + term.coefficient.bit_length() / 64
+      @spend(words, words)
+      exponent = sum.exponent(at)
+      if not exponent.is_zero() { pending.push(exponent) }
+    }
+
+    sum = pending.pop() else return
+  }
+}
+
+// Pays in advance for multiplying values of these sizes, which takes each word by each. One term's
+// worth is free, since multiplying by a small number costs no more than the answer does to make.
+fn Budget.pay_for_product(edit self, a: Size, b: Size) fails TooMuchWork {
+  steps = max(a - words_per_term, 0).checked_mul(max(b - words_per_term, 0))
+  @spend(steps else fail TooMuchWork { max_work: @max_work })
+}
