@@ -17,6 +17,9 @@ part src/powers
 part src/natural
 part src/measures
 part src/rewriting/expressions
+part src/rewriting/formulas
+part src/rewriting/measure
+part src/rewriting/measuring
 part src/rewriting/polynomials, src/rewriting/budget
 
 import big { Nat }

@@ -2,7 +2,7 @@
 // JavaScript and as Wasm, where a recursion through their exponents would overflow the stack.
 
 import json
-import ordinals { Expression, Ordinal, ParseError, parse, parse_expression }
+import ordinals { Expression, Ordinal, ParseError, parse, parse_expression, parse_measure }
 
 const depth = 100_000
 
@@ -59,11 +59,14 @@ test "so can a text that forks again and again" {
   check_usable(text, text, "{text} + 1")
 }
 
-test "a deep expression is read and printed" {
+test "a deep expression is read, printed and measured" {
   set_time_limit(120s)
   (opening, closing) = each(("try(", ")"), ("cons(a, ", ")"), ("snoc(", ", a)"))
   text = opening.repeat(depth) + "done" + closing.repeat(depth)
-  expect "{parse_expression(text)}" == text
+  expression = parse_expression(text)
+  expect "{expression}" == text
+  measure = parse_measure("done = 0\na = 1\ntry(x) = x + 1\ncons(x, y) = x + y\nsnoc(x, y) = x + y")
+  expect measure.ordinal_of(expression) == Ordinal.from_int(depth)
   expect parse_expression("f({text}") fails ParseError { .. }
 }
 
@@ -72,4 +75,10 @@ test "a long list is built in code" {
   var list = Expression("nil")
   for _ in 0..depth { list = Expression("cons", [Expression("a"), list]) }
   expect "{list}" == "cons(a, ".repeat(depth) + "nil" + ")".repeat(depth)
+}
+
+test "a deep formula is read and applied" {
+  set_time_limit(120s)
+  measure = parse_measure("a = 0\nf(x) = {"(1 + ".repeat(depth)}x{")".repeat(depth)}")
+  expect measure.ordinal_of(parse_expression("f(a)")) == Ordinal.from_int(depth)
 }

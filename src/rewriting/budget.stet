@@ -36,6 +36,12 @@ fn Budget.spend(edit self, steps: Natural, words: Size = 0) fails TooMuchWork {
   @held += words
 }
 
+// Of all that was made since `held` was `since`, only this many words are still in use.
+fn Budget.keep_only(edit self, words: Size, since: Size) fails TooMuchWork {
+  @held = since
+  @spend(0, words)
+}
+
 // Pays for making and holding an ordinal. Parts that share memory count each time, since comparing
 // or printing it visits them each time.
 fn Budget.pay_for(edit self, ordinal: Ordinal) fails TooMuchWork {

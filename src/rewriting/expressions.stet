@@ -78,7 +78,7 @@ fn read_expression(edit input: scan.Scanner) -> Expression fails ParseError {
         break
       }
 
-      if not input.eat_token(")") { fail input.error("expected , or )") }
+      if not input.eat_token(")") { fail input.error("expected `,` or `)`") }
       finished = Expression { label: parent.label, children: Frozen.of(parent.children) }
     }
   }

@@ -1,0 +1,71 @@
+// A measure gives each label a formula, which makes its ordinal from those of its children.
+
+part of ordinals
+
+// `floor` is the smallest ordinal of any label that has no children.
+pub type Measure { formulas: Map<Text, Formula>, pub readonly floor: Ordinal }
+
+// Every label has children, so the measure fits no expression.
+pub data NoFloor {}
+
+NoFloor is Shown {
+  fn text(self) -> Text { "the measure needs a label that has no children" }
+}
+
+// Reads one label from each line that isn't blank, such as "mul(x, y) = 2*x + y + [w^2]" or
+// "a = 0". `+` and `*` are the natural sum and product. `max_work` limits finding the floor.
+pub fn parse_measure(text: Str, max_work: Size = default_max_work) -> Measure
+    fails ParseError | NoFloor | TooMuchWork {
+  var formulas = Map<Text, Formula>()
+  read_lines(text, input => read_definition(edit input, edit formulas))
+  floor = find_floor(formulas, max_work) else fail NoFloor {}
+  Measure { formulas, floor }
+}
+
+// Has `read` consume each line that isn't blank. A failure gets its position in the whole text.
+fn read_lines(text: Str, read: fn(edit scan.Scanner) fails ParseError) fails ParseError {
+  var whole = scan.new(text)
+  while whole.skip_to_token() is not none {
+    start = whole.offset()
+    var line = scan.new(whole.eat_until('\n').trim_suffix("\r"))
+    read(edit line) catch problem { fail whole.error_at(start + problem.offset, problem.message) }
+    if line.skip_to_token() is not none {
+      fail whole.error_at(start + line.offset(), "expected the end of the line")
+    }
+  }
+}
+
+fn read_definition(edit input: scan.Scanner, edit formulas: Map<Text, Formula>) fails ParseError {
+  start = token_start(edit input)
+  label = read_name(edit input, "expected a label")
+  if formulas.has(label) { fail input.error_at(start, "{label} is defined twice") }
+  children = read_child_names(edit input)
+  input.expect_token("=")
+  formulas[label] = read_formula(edit input, children)
+}
+
+// Returns each child's name and position.
+fn read_child_names(edit input: scan.Scanner) -> Map<Text, Size> fails ParseError {
+  var children = Map<Text, Size>()
+  if not input.eat_token("(") { return children }
+  loop {
+    start = token_start(edit input)
+    name = read_name(edit input, "expected a child's name")
+    if children.has(name) { fail input.error_at(start, "two children are named {name}") }
+    children[name] = children.size
+    if input.eat_token(")") { return children }
+    if not input.eat_token(",") { fail input.error("expected `,` or `)`") }
+  }
+}
+
+fn find_floor(formulas: Map<Text, Formula>, max_work: Size) -> Ordinal? fails TooMuchWork {
+  var budget = Budget { max_work }, floor: Ordinal? = none
+  for _, formula in formulas {
+    if not formula.children.is_empty() { continue }
+    ordinal = formula.apply([], edit budget).constant()
+    if floor is some(lowest) and lowest.is_less_than(ordinal) { continue }
+    floor = ordinal
+  }
+
+  floor
+}
