@@ -17,10 +17,8 @@ part src/powers
 part src/natural
 part src/measures
 part src/rewriting/expressions
-part src/rewriting/formulas
-part src/rewriting/measure
-part src/rewriting/measuring
 part src/rewriting/polynomials, src/rewriting/budget
+part src/rewriting/formulas, src/rewriting/rising, src/rewriting/measure, src/rewriting/measuring
 
 import big { Nat }
 import scan

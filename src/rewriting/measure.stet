@@ -12,13 +12,29 @@ NoFloor is Shown {
   fn text(self) -> Text { "the measure needs a label that has no children" }
 }
 
+// The label's formula can stay level while this child rises, which would hide progress inside it.
+pub data NotRising { label: Text, child: Text }
+
+NotRising is Shown {
+  fn text(self) -> Text {
+    "the formula for {@label} doesn't always rise when {@child} does"
+  }
+}
+
 // Reads one label from each line that isn't blank, such as "mul(x, y) = 2*x + y + [w^2]" or
 // "a = 0". `+` and `*` are the natural sum and product. `max_work` limits finding the floor.
 pub fn parse_measure(text: Str, max_work: Size = default_max_work) -> Measure
-    fails ParseError | NoFloor | TooMuchWork {
+    fails ParseError | NoFloor | NotRising | TooMuchWork {
   var formulas = Map<Text, Formula>()
   read_lines(text, input => read_definition(edit input, edit formulas))
   floor = find_floor(formulas, max_work) else fail NoFloor {}
+  for label, formula in formulas {
+    rising = formula.rising_children(floor)
+    for at, child in formula.children {
+      if not rising.has(at) { fail NotRising { label, child } }
+    }
+  }
+
   Measure { formulas, floor }
 }
 
