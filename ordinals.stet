@@ -19,6 +19,7 @@ part src/measures
 part src/rewriting/expressions
 part src/rewriting/polynomials, src/rewriting/budget
 part src/rewriting/formulas, src/rewriting/rising, src/rewriting/measure, src/rewriting/measuring
+part src/rewriting/rules
 
 import big { Nat }
 import scan

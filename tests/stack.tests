@@ -2,7 +2,9 @@
 // JavaScript and as Wasm, where a recursion through their exponents would overflow the stack.
 
 import json
-import ordinals { Expression, Ordinal, ParseError, parse, parse_expression, parse_measure }
+import ordinals {
+  Expression, Ordinal, ParseError, parse, parse_expression, parse_measure, parse_rules,
+}
 
 const depth = 100_000
 
@@ -81,4 +83,10 @@ test "a deep formula is read and applied" {
   set_time_limit(120s)
   measure = parse_measure("a = 0\nf(x) = {"(1 + ".repeat(depth)}x{")".repeat(depth)}")
   expect measure.ordinal_of(parse_expression("f(a)")) == Ordinal.from_int(depth)
+}
+
+test "a deep rule is read and checked" {
+  set_time_limit(120s)
+  rules = parse_rules("{"try(".repeat(depth)}?x{")".repeat(depth)} -> ?x")
+  expect parse_measure("done = 0\ntry(x) = x + 1").check_rules(rules) succeeds
 }

@@ -5,7 +5,13 @@ part of ordinals
 // A label with ordered children, such as mul(mul(a, b), c). Its copies share their memory.
 //
 // It has no `==`, since that would recurse. Compare two by their texts.
-pub type Expression { pub readonly label: Text, pub readonly children: Frozen<List<Expression>> }
+pub type Expression {
+  pub readonly label: Text,
+  pub readonly children: Frozen<List<Expression>>,
+
+  // The number of a variable such as ?x. Only a Rule's sides have those, and it keeps them private.
+  variable: Size? = none,
+}
 
 // An expression with this label couldn't be read back from its text.
 pub data NotAName { label: Text }
@@ -52,7 +58,7 @@ pub Expression is Shown {
 // Reads a text such as "mul(mul(a, b), c)", at any depth. Spaces between its parts are ignored.
 pub fn parse_expression(text: Str) -> Expression fails ParseError {
   var input = scan.new(text)
-  expression = read_expression(edit input)
+  expression = read_expression(edit input, _ => none)
   input.expect_end()
   expression
 }
@@ -60,16 +66,24 @@ pub fn parse_expression(text: Str) -> Expression fails ParseError {
 // A label whose `)` hasn't been read yet.
 type OpenLabel { label: Text, children: List<Expression> = [] }
 
-fn read_expression(edit input: scan.Scanner) -> Expression fails ParseError {
+fn read_expression(
+  edit input: scan.Scanner,
+  eat_variable: fn(edit scan.Scanner) -> Expression? fails ParseError,
+) -> Expression fails ParseError {
   var open = List<OpenLabel>()
   loop {
-    label = read_name(edit input, "expected a label")
-    if input.eat_token("(") {
-      open.push(OpenLabel { label })
-      continue
+    var finished = if eat_variable(edit input) is some(variable) {
+      variable
+    } else {
+      label = read_name(edit input, "expected a label")
+      if input.eat_token("(") {
+        open.push(OpenLabel { label })
+        continue
+      }
+
+      Expression { label, children: Frozen.of([]) }
     }
 
-    var finished = Expression { label, children: Frozen.of([]) }
     loop {
       var parent = open.pop() else return finished
       parent.children.push(finished)

@@ -29,6 +29,7 @@ fn Measure.check_fit(self, expression: Expression, edit budget: Budget) fails Mi
   var pending: List<Expression> = [expression]
   while pending.pop() is some(next) {
     budget.spend(words_per_term + next.label.size)
+    if next.variable is not none { continue }
     expected = @formulas.get(next.label)?.children.size
     found = next.children.size
     if expected != found { fail Misfit { label: next.label, found, expected } }
@@ -40,6 +41,7 @@ fn Measure.check_fit(self, expression: Expression, edit budget: Budget) fails Mi
 // polynomials.
 type Visit { expression: Expression, held_before: Size, children: List<Polynomial> = [] }
 
+// Multiplies out an expression that fits, with floor + x for each variable x.
 fn Measure.polynomial_of(self, expression: Expression, edit budget: Budget) -> Polynomial
     fails TooMuchWork {
   var visit = Visit { expression, held_before: budget.held }, parents = List<Visit>()
@@ -49,10 +51,19 @@ fn Measure.polynomial_of(self, expression: Expression, edit budget: Budget) -> P
       continue
     }
 
-    formula = @formulas.get(visit.expression.label) else never
-    polynomial = formula.apply(visit.children, edit budget)
+    polynomial = @finish(visit, edit budget)
     budget.keep_only(polynomial.words, since: visit.held_before)
     visit = parents.pop() else return polynomial
     visit.children.push(polynomial)
   }
+}
+
+fn Measure.finish(self, visit: Visit, edit budget: Budget) -> Polynomial fails TooMuchWork {
+  if visit.expression.variable is some(variable) {
+    floor = Polynomial.of_constant(@floor, edit budget)
+    return floor.add(Polynomial.of_variable(variable, edit budget), edit budget)
+  }
+
+  formula = @formulas.get(visit.expression.label) else never
+  formula.apply(visit.children, edit budget)
 }

@@ -57,6 +57,25 @@ fn Polynomial.mul(self, other: Polynomial, edit budget: Budget) -> Polynomial fa
   Polynomial(product, edit budget)
 }
 
+// Returns the first of `needed`'s monomials whose coefficient is smaller here, and that
+// coefficient.
+fn Polynomial.first_shortfall(self, needed: Polynomial) -> (Monomial, Ordinal)? {
+  ours = @monomials.value
+  var next: Size = 0
+  for monomial in needed.monomials {
+    while next < ours.size and ours[next].variables.is_less_than(monomial.variables) { next += 1 }
+    if next == ours.size or ours[next].variables.compare(monomial.variables) != 0 {
+      return (monomial, Ordinal.zero())
+    }
+
+    found = ours[next].coefficient
+    if found.is_less_than(monomial.coefficient) { return (monomial, found) }
+    next += 1
+  }
+
+  none
+}
+
 fn add_monomials(ours: [Monomial], theirs: [Monomial]) -> List<Monomial> {
   var sum = List<Monomial>(), i: Size = 0, j: Size = 0
   while i < ours.size or j < theirs.size {
