@@ -76,7 +76,7 @@ test "one limit covers all the rules" {
   rules = parse_rules("{regroup}\n".repeat(1000))
   expect measure.check_rules(rules[..1], max_work: 1_000_000) succeeds
   expect measure.check_rules(rules, max_work: 1_000_000) fails TooMuchWork { max_work: 1_000_000 }
-  expect measure.check_rules(rules, max_work: 10_000_000) succeeds
+  expect measure.check_rules(rules, max_work: 20_000_000) succeeds
 }
 
 fn reread(text: Str) -> Text {

@@ -18,6 +18,9 @@ TooMuchWork is Shown {
 // A step is about the work of adding or multiplying two 64-bit words.
 pub const default_max_work = 2_000_000_000
 
+// What it costs to visit a label or a part of a formula, however small its value is.
+const steps_per_visit = 128
+
 // What a term or a polynomial counts as, apart from its digits.
 const words_per_term = 32
 

@@ -16,7 +16,7 @@ fn Formula.apply(self, children: [Polynomial], edit budget: Budget) -> Polynomia
     value = match part {
       :constant(constant) => Polynomial.of_constant(constant, edit budget)
       :child(child) => {
-        budget.spend(words_per_term)
+        budget.spend(steps_per_visit)
         children[child]
       }
       :sum(a, b) => values[a].add(values[b], edit budget)

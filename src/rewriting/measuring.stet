@@ -28,7 +28,7 @@ pub fn Measure.ordinal_of(
 fn Measure.check_fit(self, expression: Expression, edit budget: Budget) fails Misfit | TooMuchWork {
   var pending: List<Expression> = [expression]
   while pending.pop() is some(next) {
-    budget.spend(words_per_term + next.label.size)
+    budget.spend(steps_per_visit + next.label.size)
     if next.variable is not none { continue }
     expected = @formulas.get(next.label)?.children.size
     found = next.children.size

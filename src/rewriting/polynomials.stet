@@ -13,7 +13,7 @@ type Polynomial { monomials: Frozen<List<Monomial>>, words: Size }
 
 fn Polynomial.new(take monomials: List<Monomial>, edit budget: Budget) -> Polynomial
     fails TooMuchWork {
-  budget.spend(words_per_term, words_per_term)
+  budget.spend(steps_per_visit, words_per_term)
   held = budget.held
   for monomial in monomials {
     budget.pay_for(monomial.variables)
