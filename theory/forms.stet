@@ -36,6 +36,15 @@ pub spec fn is_normal(a: Form) -> Bool {
   is_normal(e) and c > 0 and is_below_power(rest, e) and is_normal(rest)
 }
 
+// Like a normal form, except that its own coefficients may be 0 or negative. The natural sum and
+// product keep their algebra on these, which theory/differences.stet relies on.
+pub spec fn is_signed(a: Form) -> Bool {
+  claim if is_normal(a) { result }
+
+  :term(e, _, rest) = a else return true
+  is_normal(e) and is_below_power(rest, e) and is_signed(rest)
+}
+
 // Whether a is neither 0 nor one more than another ordinal.
 pub spec fn is_limit(a: Form) -> Bool {
   :term(e, _, rest) = a else return false

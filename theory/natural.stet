@@ -1,6 +1,8 @@
 // The natural sum. Its laws come from reading a form as a count for each exponent.
 
-import ./forms { Form, is_below_power, is_less, is_normal, order_is_total, order_is_transitive }
+import ./forms {
+  Form, is_below_power, is_less, is_normal, is_signed, order_is_total, order_is_transitive,
+}
 
 pub spec fn coefficient_of(a: Form, exponent: Form) -> Int {
   :term(e, c, rest) = a else return 0
@@ -36,6 +38,20 @@ pub proof fn merged_is_normal(a: Form, b: Form) {
     } else {
       merged_is_normal(a, b_rest)
     }
+  }
+}
+
+pub proof fn merged_is_signed(a: Form, b: Form) {
+  require is_signed(a), is_signed(b)
+
+  about merged(a, b)
+  claim is_signed(merged(a, b))
+
+  if a is :term(e, _, a_rest) and b is :term(f, _, b_rest) {
+    order_is_total(e, f)
+    merged_is_signed(a_rest, b_rest)
+    merged_is_signed(a_rest, b)
+    merged_is_signed(a, b_rest)
   }
 }
 
@@ -125,23 +141,34 @@ pub proof fn merging(a: Form, b: Form) {
 }
 
 pub proof fn merged_is_commutative(a: Form, b: Form) {
-  require is_normal(a), is_normal(b)
   claim merged(a, b) == merged(b, a)
 
-  merging(a, b)
-  merging(b, a)
-  coefficients_decide(merged(a, b), merged(b, a))
+  if a is :term(e, _, a_rest) and b is :term(f, _, b_rest) {
+    order_is_total(e, f)
+    merged_is_commutative(a_rest, b_rest)
+    merged_is_commutative(a_rest, b)
+    merged_is_commutative(a, b_rest)
+  }
 }
 
 pub proof fn merged_is_associative(a: Form, b: Form, c: Form) {
-  require is_normal(a), is_normal(b), is_normal(c)
   claim merged(merged(a, b), c) == merged(a, merged(b, c))
+  decreases forms.weight(a) + forms.weight(b) + forms.weight(c)
 
-  merging(a, b)
-  merging(b, c)
-  merging(merged(a, b), c)
-  merging(a, merged(b, c))
-  coefficients_decide(merged(merged(a, b), c), merged(a, merged(b, c)))
+  if a is :term(e, _, a_rest) and b is :term(f, _, b_rest) and c is :term(g, _, c_rest) {
+    order_is_total(e, f)
+    order_is_total(f, g)
+    order_is_total(e, g)
+    order_is_transitive(e, f, g)
+    order_is_transitive(g, f, e)
+    higher = if is_less(e, f) { f } else { e }
+    highest = if is_less(higher, g) { g } else { higher }
+    merged_is_associative(
+      if e == highest { a_rest } else { a },
+      if f == highest { b_rest } else { b },
+      if g == highest { c_rest } else { c },
+    )
+  }
 }
 
 pub proof fn merged_keeps_order(a: Form, b: Form, c: Form) {

@@ -1,7 +1,7 @@
 // The natural product, and the laws that let it and the natural sum be used as in school algebra.
 
 import ./forms {
-  Form, is_below_power, is_less, is_normal, one, order_is_total, order_is_transitive,
+  Form, is_below_power, is_less, is_normal, is_signed, one, order_is_total, order_is_transitive,
 }
 import ./natural { merged, merged_is_associative, merged_is_commutative, merged_keeps_order }
 
@@ -34,7 +34,6 @@ pub proof fn first_term_stays(e: Form, c: Int, a: Form, b: Form) {
 }
 
 pub proof fn sums_regroup(a: Form, b: Form, c: Form, d: Form) {
-  require is_normal(a), is_normal(b), is_normal(c), is_normal(d)
   claim merged(merged(a, b), merged(c, d)) == merged(merged(a, c), merged(b, d))
 
   merged_is_associative(a, b, merged(c, d))
@@ -76,8 +75,29 @@ pub proof fn multiplied_is_normal(a: Form, b: Form) {
   if a is :term(_, _, rest) { multiplied_is_normal(rest, b) }
 }
 
-proof fn scaled_distributes(e: Form, c: Int, a: Form, b: Form) {
-  require is_normal(e), is_normal(a), is_normal(b)
+pub proof fn scaled_is_signed(e: Form, c: Int, b: Form) {
+  require is_normal(e), is_signed(b)
+
+  about scaled_by(e, c, b)
+  claim is_signed(scaled_by(e, c, b))
+
+  if b is :term(f, _, rest) {
+    scaled_is_signed(e, c, rest)
+    if rest is :term(g, _, _) { merged_keeps_order(e, g, f) }
+  }
+}
+
+pub proof fn multiplied_is_signed(a: Form, b: Form) {
+  require is_signed(a), is_signed(b)
+
+  about multiplied(a, b)
+  claim is_signed(multiplied(a, b))
+
+  if a is :term(_, _, rest) { multiplied_is_signed(rest, b) }
+}
+
+pub proof fn scaled_distributes(e: Form, c: Int, a: Form, b: Form) {
+  require is_normal(e), is_signed(a), is_signed(b)
   claim scaled_by(e, c, merged(a, b)) == merged(scaled_by(e, c, a), scaled_by(e, c, b))
 
   if a is :term(f, _, a_rest) and b is :term(g, _, b_rest) {
@@ -96,7 +116,7 @@ proof fn scaled_distributes(e: Form, c: Int, a: Form, b: Form) {
 }
 
 pub proof fn multiplied_distributes(a: Form, b: Form, c: Form) {
-  require is_normal(a), is_normal(b), is_normal(c)
+  require is_signed(a), is_signed(b), is_signed(c)
   claim multiplied(a, merged(b, c)) == merged(multiplied(a, b), multiplied(a, c))
 
   if a is :term(e, n, rest) {
@@ -107,13 +127,13 @@ pub proof fn multiplied_distributes(a: Form, b: Form, c: Form) {
 }
 
 proof fn multiplied_by_term(a: Form, e: Form, c: Int) {
-  require is_normal(a), is_normal(e), c > 0
+  require is_signed(a), is_normal(e)
   claim multiplied(a, :term(e, c, :zero)) == scaled_by(e, c, a)
 
   if a is :term(f, d, rest) {
     multiplied_by_term(rest, e, c)
     merged_is_commutative(e, f)
-    scaled_is_normal(e, c, a)
+    scaled_is_signed(e, c, a)
     first_term_stays(merged(e, f), c * d, :zero, scaled_by(e, c, rest))
   }
 }
@@ -121,7 +141,7 @@ proof fn multiplied_by_term(a: Form, e: Form, c: Int) {
 pub proof fn multiplied_by_zero(a: Form) { claim multiplied(a, :zero) == :zero }
 
 pub proof fn multiplied_is_commutative(a: Form, b: Form) {
-  require is_normal(a), is_normal(b)
+  require is_signed(a), is_signed(b)
   claim multiplied(a, b) == multiplied(b, a)
 
   multiplied_by_zero(a)
@@ -133,8 +153,16 @@ pub proof fn multiplied_is_commutative(a: Form, b: Form) {
   }
 }
 
+pub proof fn multiplied_by_one(a: Form) {
+  require is_signed(a)
+  claim multiplied(one(), a) == a and multiplied(a, one()) == a
+
+  multiplied_is_commutative(a, one())
+  if a is :term(_, _, rest) { multiplied_by_one(rest) }
+}
+
 pub proof fn sums_multiply(a: Form, b: Form, c: Form) {
-  require is_normal(a), is_normal(b), is_normal(c)
+  require is_signed(a), is_signed(b), is_signed(c)
   claim multiplied(merged(a, b), c) == merged(multiplied(a, c), multiplied(b, c))
 
   multiplied_distributes(c, a, b)
@@ -144,7 +172,7 @@ pub proof fn sums_multiply(a: Form, b: Form, c: Form) {
 }
 
 proof fn scaled_twice(e: Form, c: Int, f: Form, d: Int, a: Form) {
-  require is_normal(e), is_normal(f), is_normal(a)
+  require is_normal(e), is_normal(f), is_signed(a)
   claim scaled_by(e, c, scaled_by(f, d, a)) == scaled_by(merged(e, f), c * d, a)
 
   if a is :term(g, _, rest) {
@@ -153,8 +181,8 @@ proof fn scaled_twice(e: Form, c: Int, f: Form, d: Int, a: Form) {
   }
 }
 
-proof fn scaled_product(e: Form, c: Int, a: Form, b: Form) {
-  require is_normal(e), is_normal(a), is_normal(b)
+pub proof fn scaled_product(e: Form, c: Int, a: Form, b: Form) {
+  require is_normal(e), is_signed(a), is_signed(b)
   claim scaled_by(e, c, multiplied(a, b)) == multiplied(scaled_by(e, c, a), b)
 
   if a is :term(f, d, rest) {
@@ -165,7 +193,7 @@ proof fn scaled_product(e: Form, c: Int, a: Form, b: Form) {
 }
 
 pub proof fn multiplied_is_associative(a: Form, b: Form, c: Form) {
-  require is_normal(a), is_normal(b), is_normal(c)
+  require is_signed(a), is_signed(b), is_signed(c)
   claim multiplied(multiplied(a, b), c) == multiplied(a, multiplied(b, c))
 
   if a is :term(e, n, rest) {
