@@ -20,15 +20,18 @@ part src/rewriting/expressions
 part src/rewriting/polynomials, src/rewriting/budget
 part src/rewriting/formulas, src/rewriting/rising, src/rewriting/measure, src/rewriting/measuring
 part src/rewriting/rules
+part src/rewriting/proofs/polynomials
 
 import big { Nat }
 import scan
 import system
+import ./theory/differences { signed_order }
 import ./theory/division { quotient_of }
-import ./theory/forms { is_less, is_normal, order_of }
+import ./theory/forms { is_less, is_normal, is_signed, order_of }
 import ./theory/measures { bag_form, tuple_form }
 import ./theory/natural { merged }
 import ./theory/natural_products { multiplied, scaled_by }
+import ./theory/points { Point, origin }
 import ./theory/powers { raised, repeated }
 import ./theory/products { times }
 import ./theory/reading {

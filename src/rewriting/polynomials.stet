@@ -13,6 +13,8 @@ type Polynomial { monomials: Frozen<List<Monomial>>, words: Size }
 
 fn Polynomial.new(take monomials: List<Monomial>, edit budget: Budget) -> Polynomial
     fails TooMuchWork {
+  claim if succeeds { identical(result.monomials.value, old monomials) }
+
   budget.spend(steps_per_visit, words_per_term)
   held = budget.held
   for monomial in monomials {
@@ -24,18 +26,41 @@ fn Polynomial.new(take monomials: List<Monomial>, edit budget: Budget) -> Polyno
 }
 
 fn Polynomial.of_constant(constant: Ordinal, edit budget: Budget) -> Polynomial fails TooMuchWork {
+  claim if succeeds {
+    every point: Point { result.value_at(point) == constant.form() }
+  }
+
   if constant.is_zero() { return Polynomial([], edit budget) }
-  Polynomial([Monomial { variables: Ordinal.zero(), coefficient: constant }], edit budget)
+  monomial = Monomial { variables: Ordinal.zero(), coefficient: constant }
+  prove every point: Point { monomial.value_at(point) == constant.form() } by {
+    monomial.simple_values(point)
+  }
+
+  Polynomial([monomial], edit budget)
 }
 
 fn Polynomial.of_variable(variable: Size, edit budget: Budget) -> Polynomial fails TooMuchWork {
+  claim if succeeds {
+    every point: Point { result.value_at(point) == point.height(variable) }
+  }
+
   variables = Ordinal.omega_to(Ordinal.from_int(variable))
-  Polynomial([Monomial { variables, coefficient: Ordinal.one() }], edit budget)
+  monomial = Monomial { variables, coefficient: Ordinal.one() }
+  prove every point: Point { monomial.value_at(point) == point.height(variable) } by {
+    monomial.value_of_variable(variable, point)
+  }
+
+  Polynomial([monomial], edit budget)
 }
 
 fn Polynomial.constant(self) -> Ordinal {
+  claim result.form() == @value_at(origin())
+
   var constant = Ordinal.zero()
-  for monomial in @monomials {
+  for at, monomial in @monomials {
+    invariant constant.form() == total_at(@monomials.value[..at], origin())
+
+    proof monomial.simple_values(origin())
     if monomial.variables.is_zero() { constant = constant.natural_sum(monomial.coefficient) }
   }
 
@@ -43,14 +68,23 @@ fn Polynomial.constant(self) -> Ordinal {
 }
 
 fn Polynomial.add(self, other: Polynomial, edit budget: Budget) -> Polynomial fails TooMuchWork {
+  claim if succeeds {
+    is_sum(result.monomials.value, @monomials.value, other.monomials.value)
+  }
+
   Polynomial(add_monomials(@monomials, other.monomials), edit budget)
 }
 
 fn Polynomial.mul(self, other: Polynomial, edit budget: Budget) -> Polynomial fails TooMuchWork {
+  claim if succeeds {
+    is_product(result.monomials.value, @monomials.value, other.monomials.value)
+  }
+
   budget.pay_for_product(@words, other.words)
   product = if @monomials.size <= other.monomials.size {
     multiply_monomials(@monomials, other.monomials)
   } else {
+    proof factors_swap(@monomials.value, other.monomials.value)
     multiply_monomials(other.monomials, @monomials)
   }
 
@@ -60,25 +94,43 @@ fn Polynomial.mul(self, other: Polynomial, edit budget: Budget) -> Polynomial fa
 // Returns the first of `needed`'s monomials whose coefficient is smaller here, and that
 // coefficient.
 fn Polynomial.first_shortfall(self, needed: Polynomial) -> (Monomial, Ordinal)? {
+  claim if result is none { covers(@monomials.value, needed.monomials.value) }
+
   ours = @monomials.value
+  theirs = needed.monomials.value
   var next: Size = 0
-  for monomial in needed.monomials {
-    while next < ours.size and ours[next].variables.is_less_than(monomial.variables) { next += 1 }
+  for at, monomial in theirs {
+    invariant next <= ours.size and covers(ours[..next], theirs[..at])
+
+    while next < ours.size and ours[next].variables.is_less_than(monomial.variables) {
+      invariant next <= ours.size and covers(ours[..next], theirs[..at])
+
+      proof covering_with_a_spare(ours, next, theirs[..at])
+      next += 1
+    }
+
     if next == ours.size or ours[next].variables.compare(monomial.variables) != 0 {
       return (monomial, Ordinal.zero())
     }
 
     found = ours[next].coefficient
     if found.is_less_than(monomial.coefficient) { return (monomial, found) }
+    proof covering_one_more(ours, next, theirs, at)
     next += 1
   }
 
+  proof covering_with_the_rest(ours, next, theirs)
   none
 }
 
 fn add_monomials(ours: [Monomial], theirs: [Monomial]) -> List<Monomial> {
+  claim is_sum(result, ours, theirs)
+
   var sum = List<Monomial>(), i: Size = 0, j: Size = 0
   while i < ours.size or j < theirs.size {
+    invariant i <= ours.size and j <= theirs.size and is_sum(sum, ours[..i], theirs[..j])
+    decreases ours.size + theirs.size - i - j
+
     order = if i == ours.size {
       1
     } else if j == theirs.size {
@@ -95,6 +147,7 @@ fn add_monomials(ours: [Monomial], theirs: [Monomial]) -> List<Monomial> {
       theirs[j]
     }
 
+    proof adding_next(sum, monomial, ours, i, theirs, j, order)
     sum.push(monomial)
     if order <= 0 { i += 1 }
     if order >= 0 { j += 1 }
@@ -104,11 +157,23 @@ fn add_monomials(ours: [Monomial], theirs: [Monomial]) -> List<Monomial> {
 }
 
 fn multiply_monomials(ours: [Monomial], theirs: [Monomial]) -> List<Monomial> {
+  claim is_product(result, ours, theirs)
   decreases ours.size
 
   if ours.is_empty() { return [] }
-  if ours.size == 1 { return theirs.map(monomial => ours[0].mul(monomial)) }
+  if ours.size == 1 {
+    product = theirs.map(monomial => ours[0].mul(monomial))
+    prove every point: Point {
+      total_at(product, point) == multiplied(total_at(ours, point), total_at(theirs, point))
+    } by {
+      multiplying_each(product, ours[0], theirs, point)
+    }
+
+    return product
+  }
+
   middle = ours.size / 2
+  proof halves_multiply(ours, middle, theirs)
   add_monomials(
     multiply_monomials(ours[..middle], theirs),
     multiply_monomials(ours[middle..], theirs),
