@@ -20,7 +20,7 @@ part src/rewriting/expressions
 part src/rewriting/polynomials, src/rewriting/budget
 part src/rewriting/formulas, src/rewriting/rising, src/rewriting/measure, src/rewriting/measuring
 part src/rewriting/rules
-part src/rewriting/proofs/polynomials
+part src/rewriting/proofs/polynomials, src/rewriting/proofs/formulas, src/rewriting/proofs/rising
 
 import big { Nat }
 import scan
@@ -30,7 +30,7 @@ import ./theory/division { quotient_of }
 import ./theory/forms { is_less, is_normal, is_signed, order_of }
 import ./theory/measures { bag_form, tuple_form }
 import ./theory/natural { merged }
-import ./theory/natural_products { multiplied, scaled_by }
+import ./theory/natural_products { is_at_most, multiplied, scaled_by }
 import ./theory/points { Point, origin }
 import ./theory/powers { raised, repeated }
 import ./theory/products { times }

@@ -233,3 +233,37 @@ pub proof fn multiplied_keeps_order(a: Form, b: Form, c: Form) {
     )
   }
 }
+
+pub proof fn products_keep_order(a: Form, b: Form, c: Form, d: Form) {
+  require is_normal(a), is_normal(b), is_normal(c), is_normal(d), is_at_most(a, c), is_at_most(b, d)
+  claim if c == :zero or d == :zero or (a == c and b == d) {
+    multiplied(a, b) == multiplied(c, d)
+  } else {
+    is_less(multiplied(a, b), multiplied(c, d))
+  }
+
+  multiplied_by_zero(a)
+  multiplied_by_zero(c)
+  if a != :zero and b != d { multiplied_keeps_order(a, b, d) }
+  if d != :zero and a != c { multiplied_keeps_order(d, a, c) }
+  order_is_transitive(multiplied(a, b), multiplied(a, d), multiplied(c, d))
+}
+
+// Adding b never takes a below a bound, and nor does multiplying by it, unless it's 0.
+pub proof fn bounds_are_kept(bound: Form, a: Form, b: Form) {
+  require is_normal(a), is_normal(b)
+  claim merged(a, b) == merged(b, a) and multiplied(a, b) == multiplied(b, a)
+  claim if is_at_most(bound, a) {
+    is_at_most(bound, merged(a, b)) and (b == :zero or is_at_most(bound, multiplied(a, b)))
+  }
+
+  merged_is_commutative(a, b)
+  multiplied_is_commutative(a, b)
+  sums_keep_order(a, :zero, a, b)
+  order_is_transitive(bound, a, merged(a, b))
+  if b != :zero {
+    multiplied_by_one(a)
+    products_keep_order(a, one(), a, b)
+    order_is_transitive(bound, a, multiplied(a, b))
+  }
+}

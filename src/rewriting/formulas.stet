@@ -8,11 +8,17 @@ type Part = constant(Ordinal) | child(Size) | sum(Size, Size) | product(Size, Si
 // The last part is the whole formula. It's kept flat, so that no parentheses are too deep for the
 // stack, and isn't multiplied out, since that could make it huge.
 type Formula { children: List<Text>, parts: List<Part> }
+  claim @parts.size > 0 and are_well_formed(@parts, @children.size)
 
 fn Formula.apply(self, children: [Polynomial], edit budget: Budget) -> Polynomial
     fails TooMuchWork {
+  proved require children.size == @children.size
+  claim if succeeds { @expands(@parts.size - 1, children, result) }
+
   var values = List<Polynomial>()
-  for part in @parts {
+  for at, part in @parts {
+    invariant values.size == at and every done in 0..at { @expands(done, children, values[done]) }
+
     value = match part {
       :constant(constant) => Polynomial.of_constant(constant, edit budget)
       :child(child) => {
@@ -23,6 +29,7 @@ fn Formula.apply(self, children: [Polynomial], edit budget: Budget) -> Polynomia
       :product(a, b) => values[a].mul(values[b], edit budget)
     }
 
+    prove @expands(at, children, value)
     values.push(value)
   }
 
@@ -34,11 +41,23 @@ type Operands { before_plus: Size? = none, before_times: Size? = none }
 
 // `children` has each child's name and position.
 fn read_formula(edit input: scan.Scanner, children: Map<Text, Size>) -> Formula fails ParseError {
+  proved require every _, child in children { child < children.size }
+
   var parts = List<Part>(), waiting = Operands {}, outer = List<Operands>()
   loop {
-    while input.eat_token("(") { outer.push(replace(edit waiting, Operands {})) }
+    invariant are_well_formed(parts, children.size) and waiting.are_before(parts.size)
+    invariant every operands in outer { operands.are_before(parts.size) }
+
+    if input.eat_token("(") {
+      outer.push(replace(edit waiting, Operands {}))
+      continue
+    }
+
     parts.push(read_factor(edit input, children))
     while not waiting.eat_operator(edit input, edit parts) {
+      invariant are_well_formed(parts, children.size) and waiting.are_before(parts.size)
+      invariant parts.size > 0 and every operands in outer { operands.are_before(parts.size) }
+
       waiting = outer.pop() else return Formula { children: children.keys(), parts }
       if not input.eat_token(")") { fail input.error("expected `+`, `*` or `)`") }
     }
@@ -47,6 +66,9 @@ fn read_formula(edit input: scan.Scanner, children: Map<Text, Size>) -> Formula 
 
 // Joins the factor that ends `parts` to what was waiting for it, and sees whether another follows.
 fn Operands.eat_operator(edit self, edit input: scan.Scanner, edit parts: List<Part>) -> Bool {
+  proved require parts.size > 0 and @are_before(parts.size)
+  claim parts.size >= old parts.size and @are_before(parts.size)
+
   if @before_times.take() is some(left) { parts.push(:product(left, parts.size - 1)) }
   if input.eat_token("*") {
     @before_times = parts.size - 1
@@ -63,12 +85,13 @@ fn Operands.eat_operator(edit self, edit input: scan.Scanner, edit parts: List<P
 }
 
 fn read_factor(edit input: scan.Scanner, children: Map<Text, Size>) -> Part fails ParseError {
+  proved require every _, child in children { child < children.size }
+  claim if succeeds { result.is_allowed_at(0, children.size) }
+
   start = token_start(edit input)
   if input.eat("[") {
-    constant = parse(input.eat_until(']')) catch problem {
-      fail input.error_at(start + 1 + problem.offset, problem.message)
-    }
-
+    inside = input.offset()
+    constant = parse(input.eat_until(']')) catch problem { fail moved(problem, input, inside) }
     input.expect_token("]")
     return :constant(constant)
   }

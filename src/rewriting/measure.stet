@@ -4,6 +4,8 @@ part of ordinals
 
 // `floor` is the smallest ordinal of any label that has no children.
 pub type Measure { formulas: Map<Text, Formula>, pub readonly floor: Ordinal }
+  claim is_floor_of(@formulas, @floor.form())
+  claim every _, formula in @formulas { formula.always_rises(@floor.form()) }
 
 // Every label has children, so the measure fits no expression.
 pub data NoFloor {}
@@ -44,11 +46,17 @@ fn read_lines(text: Str, read: fn(edit scan.Scanner) fails ParseError) fails Par
   while whole.skip_to_token() is not none {
     start = whole.offset()
     var line = scan.new(whole.eat_until('\n').trim_suffix("\r"))
-    read(edit line) catch problem { fail whole.error_at(start + problem.offset, problem.message) }
+    read(edit line) catch problem { fail moved(problem, whole, start) }
     if line.skip_to_token() is not none {
       fail whole.error_at(start + line.offset(), "expected the end of the line")
     }
   }
+}
+
+// Takes a problem in the piece of `whole` that begins at `start`, and gives it its position there.
+fn moved(problem: ParseError, whole: scan.Scanner, start: Size) -> ParseError {
+  offset = Size.of(start + problem.offset) else panic("a problem lies inside its text")
+  whole.error_at(offset, problem.message)
 }
 
 fn read_definition(edit input: scan.Scanner, edit formulas: Map<Text, Formula>) fails ParseError {
@@ -62,6 +70,10 @@ fn read_definition(edit input: scan.Scanner, edit formulas: Map<Text, Formula>) 
 
 // Returns each child's name and position.
 fn read_child_names(edit input: scan.Scanner) -> Map<Text, Size> fails ParseError {
+  claim if succeeds {
+    every _, child in result { child < result.size }
+  }
+
   var children = Map<Text, Size>()
   if not input.eat_token("(") { return children }
   loop {
@@ -75,11 +87,20 @@ fn read_child_names(edit input: scan.Scanner) -> Map<Text, Size> fails ParseErro
 }
 
 fn find_floor(formulas: Map<Text, Formula>, max_work: Size) -> Ordinal? fails TooMuchWork {
+  claim if succeeds and result is some(lowest) { is_floor_of(formulas, lowest.form()) }
+
   var budget = Budget { max_work }, floor: Ordinal? = none
   for _, formula in formulas {
+    invariant every label, other in formulas {
+      _rest.has(label)
+        or other.children.size > 0
+        or (floor is some(lowest) and is_at_most(lowest.form(), other.value([])))
+    }
+
     if not formula.children.is_empty() { continue }
     ordinal = formula.apply([], edit budget).constant()
     if floor is some(lowest) and lowest.is_less_than(ordinal) { continue }
+    proof lowering_the_floor(ordinal.form(), (floor else ordinal).form())
     floor = ordinal
   }
 

@@ -9,8 +9,15 @@ part of ordinals
 type Trend { is_positive: Bool = false, rising: Set<Size> = Set() }
 
 fn Formula.rising_children(self, floor: Ordinal) -> Set<Size> {
+  claim every child: Size {
+    if result.has(child) { @rises(@parts.size - 1, child, floor.form()) }
+  }
+
   var trends = List<Trend>()
-  for part in @parts {
+  for at, part in @parts {
+    invariant trends.size == at
+      and every done in 0..at { @has_trend(done, trends[done], floor.form()) }
+
     // Each part is used once, so its Set is moved out and not copied.
     trend = match part {
       :constant(constant) => Trend { is_positive: not constant.is_zero() }
@@ -19,6 +26,7 @@ fn Formula.rising_children(self, floor: Ordinal) -> Set<Size> {
       :product(a, b) => trends[a].move_out().mul(trends[b].move_out())
     }
 
+    prove @has_trend(at, trend, floor.form())
     trends.push(trend)
   }
 
