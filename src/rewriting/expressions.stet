@@ -12,6 +12,7 @@ pub type Expression {
   // The number of a variable such as ?x. Only a Rule's sides have those, and it keeps them private.
   variable: Size? = none,
 }
+  claim @variable is none or @children.size == 0
 
 // An expression with this label couldn't be read back from its text.
 pub data NotAName { label: Text }

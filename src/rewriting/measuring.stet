@@ -19,6 +19,9 @@ pub fn Measure.ordinal_of(
   expression: Expression,
   max_work: Size = default_max_work,
 ) -> Ordinal fails Misfit | TooMuchWork {
+  claim if succeeds { @fits(expression) and result.form() == @form_of(expression) }
+  claim if fails Misfit { .. } { not @fits(expression) }
+
   var budget = Budget { max_work }
   @check_fit(expression, edit budget)
   @polynomial_of(expression, edit budget).constant()
@@ -26,14 +29,20 @@ pub fn Measure.ordinal_of(
 
 // This needs a budget too, since an expression that shares its parts can have any number of labels.
 fn Measure.check_fit(self, expression: Expression, edit budget: Budget) fails Misfit | TooMuchWork {
+  claim if succeeds { @fits(expression) }
+  claim if fails Misfit { .. } { not @fits(expression) }
+
   var pending: List<Expression> = [expression]
-  while pending.pop() is some(next) {
+  loop {
+    invariant @fits(expression) == every part in pending { @fits(part) }
+
+    next = pending.pop() else return
     budget.spend(steps_per_visit + next.label.size)
     if next.variable is not none { continue }
     expected = @formulas.get(next.label)?.children.size
     found = next.children.size
     if expected != found { fail Misfit { label: next.label, found, expected } }
-    for child in reverse next.children { pending.push(child) }
+    pending.append(next.children.reversed())
   }
 }
 
@@ -44,8 +53,13 @@ type Visit { expression: Expression, held_before: Size, children: List<Polynomia
 // Multiplies out an expression that fits, with floor + x for each variable x.
 fn Measure.polynomial_of(self, expression: Expression, edit budget: Budget) -> Polynomial
     fails TooMuchWork {
+  proved require @fits(expression)
+  claim if succeeds { @expands(expression, result) }
+
   var visit = Visit { expression, held_before: budget.held }, parents = List<Visit>()
   loop {
+    invariant @is_right_so_far(visit) and @is_path(expression, parents, visit.expression)
+
     if visit.expression.children.get(visit.children.size) is some(child) {
       parents.push(replace(edit visit, Visit { expression: child, held_before: budget.held }))
       continue
@@ -59,11 +73,18 @@ fn Measure.polynomial_of(self, expression: Expression, edit budget: Budget) -> P
 }
 
 fn Measure.finish(self, visit: Visit, edit budget: Budget) -> Polynomial fails TooMuchWork {
+  proved require @is_right_so_far(visit) and visit.children.size == visit.expression.children.size
+  claim if succeeds { @expands(visit.expression, result) }
+
   if visit.expression.variable is some(variable) {
     floor = Polynomial.of_constant(@floor, edit budget)
     return floor.add(Polynomial.of_variable(variable, edit budget), edit budget)
   }
 
   formula = @formulas.get(visit.expression.label) else never
+  prove every point: Point {
+    values_at(visit.children, point) == @children_at(visit.expression, point)
+  }
+
   formula.apply(visit.children, edit budget)
 }
