@@ -21,7 +21,7 @@ part src/rewriting/polynomials, src/rewriting/budget
 part src/rewriting/formulas, src/rewriting/rising, src/rewriting/measure, src/rewriting/measuring
 part src/rewriting/rules
 part src/rewriting/proofs/polynomials, src/rewriting/proofs/formulas, src/rewriting/proofs/rising
-part src/rewriting/proofs/measuring
+part src/rewriting/proofs/measuring, src/rewriting/proofs/rules
 
 import big { Nat }
 import scan

@@ -2,7 +2,10 @@
 // only here for its proofs. A law that builds ordinals is a function that's proved to return true.
 
 import system
-import ./ordinals { Ordinal, Tree, check_descent, forms_of, from_bag, from_tree, from_tuple }
+import ./ordinals {
+  Expression, Measure, Ordinal, Rule, Tree, check_descent, forms_of, from_bag, from_tree,
+  from_tuple,
+}
 import ./theory/forms
 import ./theory/limits { precedes }
 import ./theory/measures
@@ -427,6 +430,79 @@ proof fn later_is_less(run: [Ordinal], earlier: Int, later: Int) {
     later_is_less(run, earlier, later - 1)
     forms.order_is_transitive(run[later].form(), run[later - 1].form(), run[earlier].form())
   }
+}
+
+// If rules pass the check, then using one once, anywhere in an expression that the measure fits,
+// gives another that it fits, whose ordinal is lower. That holds even if they're too large to work
+// out.
+pub fn a_checked_rule_lowers_what_it_rewrites(
+  measure: Measure,
+  rules: [Rule],
+  used: Size,
+  bindings: [Expression],
+  before: Expression,
+  after: Expression,
+  max_work: Size,
+) -> Bool {
+  proved require used < rules.size and rules[used].rewrites(before, after, bindings)
+  proved require measure.fits(before) and every binding in bindings { measure.fits(binding) }
+  claim if result {
+    measure.fits(after) and forms.is_less(measure.form_of(after), measure.form_of(before))
+  }
+
+  measure.check_rules(rules, max_work) catch _ { return false }
+  proof measure.rewriting_lowers(rules[used], before, after, bindings)
+  true
+}
+
+// Rules that can rewrite an expression back to itself never pass, under any measure that fits it.
+pub fn rules_that_loop_never_pass(
+  measure: Measure,
+  rules: [Rule],
+  run: [Expression],
+  steps: [Use],
+  max_work: Size,
+) -> Bool {
+  proved require is_run(measure, rules, run, steps)
+  proved require steps.size > 0 and identical(run[0], run[steps.size])
+  claim result
+
+  measure.check_rules(rules, max_work) catch _ { return true }
+  proof rewriting_descends(measure, rules, run, steps, steps.size)
+  false
+}
+
+// Which rule a step used, and what its variables stood for.
+pub data Use { rule: Size, bindings: List<Expression> }
+
+spec fn is_run(measure: Measure, rules: [Rule], run: [Expression], steps: [Use]) -> Bool {
+  run.size == steps.size + 1 and measure.fits(run[0]) and every at, step in steps {
+    step.rule < rules.size
+      and rules[step.rule].rewrites(run[at], run[at + 1], step.bindings)
+      and every binding in step.bindings { measure.fits(binding) }
+  }
+}
+
+proof fn rewriting_descends(
+  measure: Measure,
+  rules: [Rule],
+  run: [Expression],
+  steps: [Use],
+  count: Int,
+) {
+  require is_run(measure, rules, run, steps), 0 < count <= steps.size
+  require every rule in rules { measure.lowers(rule) }
+  claim measure.fits(run[count])
+    and forms.is_less(measure.form_of(run[count]), measure.form_of(run[0]))
+
+  if count > 1 { rewriting_descends(measure, rules, run, steps, count - 1) }
+  step = steps[count - 1]
+  measure.rewriting_lowers(rules[step.rule], run[count - 1], run[count], step.bindings)
+  forms.order_is_transitive(
+    measure.form_of(run[count]),
+    measure.form_of(run[count - 1]),
+    measure.form_of(run[0]),
+  )
 }
 
 fn are_equal(a: Ordinal, b: Ordinal) -> Bool {

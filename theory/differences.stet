@@ -161,3 +161,12 @@ pub proof fn adding_the_difference(a: Form, floor: Form) {
   is_level_with_itself(floor)
   comparing_sums(a, difference(floor, floor), a, :zero)
 }
+
+pub proof fn one_more_is_greater(a: Form, b: Form) {
+  require is_signed(b)
+  claim if signed_order(a, merged(b, forms.one())) >= 0 { signed_order(a, b) > 0 }
+
+  is_level_with_itself(b)
+  comparing_sums(b, forms.one(), b, :zero)
+  signed_order_is_transitive(a, merged(b, forms.one()), b)
+}

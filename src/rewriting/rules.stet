@@ -76,6 +76,10 @@ FailedRule is Shown {
 // greater constant, and at least as large a coefficient for each product of variables.
 pub fn Measure.check_rules(self, rules: [Rule], max_work: Size = default_max_work)
     fails FailedRule | TooMuchWork {
+  claim if succeeds {
+    every rule in rules { @lowers(rule) }
+  }
+
   var budget = Budget { max_work }
   for at, rule in rules {
     if @find_fault(rule, edit budget) is some(reason) { fail FailedRule { number: at + 1, reason } }
@@ -84,6 +88,8 @@ pub fn Measure.check_rules(self, rules: [Rule], max_work: Size = default_max_wor
 }
 
 fn Measure.find_fault(self, rule: Rule, edit budget: Budget) -> RuleFault? fails TooMuchWork {
+  claim if succeeds and result is none { @lowers(rule) }
+
   @check_fit(rule.left, edit budget) catch Misfit(misfit) { return :misfit(misfit) }
   @check_fit(rule.right, edit budget) catch Misfit(misfit) { return :misfit(misfit) }
   left = @polynomial_of(rule.left, edit budget)
@@ -91,6 +97,14 @@ fn Measure.find_fault(self, rule: Rule, edit budget: Budget) -> RuleFault? fails
 
   // With 1 added to the right, the constants can be compared like any other coefficients.
   needed = right.add(Polynomial.of_constant(Ordinal.one(), edit budget), edit budget)
+  prove every point: Point {
+    if signed_order(left.value_at(point), needed.value_at(point)) >= 0 {
+      signed_order(left.value_at(point), right.value_at(point)) > 0
+    }
+  } by {
+    differences.one_more_is_greater(left.value_at(point), right.value_at(point))
+  }
+
   (monomial, found) = try left.first_shortfall(needed)
   if monomial.variables.is_zero() { return :constants(found, right.constant()) }
   :coefficients(monomial.factors(rule.variables), found, monomial.coefficient)
