@@ -107,7 +107,6 @@ proof fn halves_merge(terms: [Term], middle: Int) {
 
   if middle > 0 {
     halves_merge(terms[1..], middle - 1)
-    prove terms[..middle][1..] == terms[1..][..middle - 1]
     natural_products.first_term_stays(
       terms[0].exponent.form(),
       terms[0].coefficient.value(),

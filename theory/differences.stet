@@ -69,8 +69,6 @@ pub proof fn sign_of_product(a: Form, b: Form) {
       sign_of_sum(scaled_by(e, 0, b), multiplied(a_rest, b))
     } else if d == 0 {
       sign_of_product(a, b_rest)
-      multiplied_is_commutative(a, b_rest)
-      scaled_by_zero(f, a)
       sign_of_sum(scaled_by(f, 0, a), multiplied(b_rest, a))
     } else {
       first_terms_multiply(a, b)
@@ -101,7 +99,6 @@ pub proof fn signed_order_is_transitive(a: Form, b: Form, c: Form) {
 
   is_level_with_itself(b)
   merged_is_commutative(b, negated(c))
-  merged_is_commutative(b, negated(b))
   sums_regroup(a, negated(b), negated(c), b)
   sign_of_sum(difference(a, b), difference(b, c))
   sign_of_sum(difference(a, c), difference(b, b))
@@ -148,7 +145,6 @@ pub proof fn products_stay_level(a: Form, b: Form, c: Form, d: Form) {
   comparing_products(a, c, b)
   comparing_products(b, d, c)
   multiplied_is_commutative(b, c)
-  multiplied_is_commutative(d, c)
   signed_order_is_transitive(multiplied(a, b), multiplied(c, b), multiplied(c, d))
 }
 
@@ -157,7 +153,6 @@ pub proof fn adding_the_difference(a: Form, floor: Form) {
   claim signed_order(merged(floor, difference(a, floor)), a) == 0
 
   sums_regroup(:zero, floor, a, negated(floor))
-  is_level_with_itself(a)
   is_level_with_itself(floor)
   comparing_sums(a, difference(floor, floor), a, :zero)
 }

@@ -136,8 +136,6 @@ pub proof fn merging(a: Form, b: Form) {
     coefficient_of(merged(a, b), exponent)
       == coefficient_of(a, exponent) + coefficient_of(b, exponent)
   }
-
-  merged_is_normal(a, b)
 }
 
 pub proof fn merged_is_commutative(a: Form, b: Form) {
@@ -157,10 +155,7 @@ pub proof fn merged_is_associative(a: Form, b: Form, c: Form) {
 
   if a is :term(e, _, a_rest) and b is :term(f, _, b_rest) and c is :term(g, _, c_rest) {
     order_is_total(e, f)
-    order_is_total(f, g)
-    order_is_total(e, g)
     order_is_transitive(e, f, g)
-    order_is_transitive(g, f, e)
     higher = if is_less(e, f) { f } else { e }
     highest = if is_less(higher, g) { g } else { higher }
     merged_is_associative(

@@ -24,11 +24,9 @@ pub proof fn first_term_stays(e: Form, c: Int, a: Form, b: Form) {
   claim is_below_power(a, e) and merged(:term(e, c, a), b) == :term(e, c, merged(a, b))
 
   if b is :term(g, _, _) {
-    order_is_total(e, g)
     if a is :term(f, _, _) {
       order_is_total(f, g)
       order_is_transitive(f, g, e)
-      order_is_transitive(g, f, e)
     }
   }
 }
@@ -37,10 +35,8 @@ pub proof fn sums_regroup(a: Form, b: Form, c: Form, d: Form) {
   claim merged(merged(a, b), merged(c, d)) == merged(merged(a, c), merged(b, d))
 
   merged_is_associative(a, b, merged(c, d))
-  merged_is_associative(b, c, d)
   merged_is_commutative(b, c)
   merged_is_associative(c, b, d)
-  merged_is_associative(a, c, merged(b, d))
 }
 
 pub proof fn sums_keep_order(a: Form, b: Form, c: Form, d: Form) {
@@ -48,9 +44,7 @@ pub proof fn sums_keep_order(a: Form, b: Form, c: Form, d: Form) {
   claim (a == c and b == d) or is_less(merged(a, b), merged(c, d))
 
   if b != d { merged_keeps_order(a, b, d) }
-  if a != c { merged_keeps_order(d, a, c) }
   merged_is_commutative(a, d)
-  merged_is_commutative(c, d)
   order_is_transitive(merged(a, b), merged(a, d), merged(c, d))
 }
 
@@ -109,7 +103,6 @@ pub proof fn scaled_distributes(e: Form, c: Int, a: Form, b: Form) {
       merged_keeps_order(e, g, f)
       scaled_distributes(e, c, a_rest, b)
     } else {
-      merged_keeps_order(e, f, g)
       scaled_distributes(e, c, a, b_rest)
     }
   }
@@ -133,8 +126,6 @@ proof fn multiplied_by_term(a: Form, e: Form, c: Int) {
   if a is :term(f, d, rest) {
     multiplied_by_term(rest, e, c)
     merged_is_commutative(e, f)
-    scaled_is_signed(e, c, a)
-    first_term_stays(merged(e, f), c * d, :zero, scaled_by(e, c, rest))
   }
 }
 
@@ -147,7 +138,6 @@ pub proof fn multiplied_is_commutative(a: Form, b: Form) {
   multiplied_by_zero(a)
   if b is :term(e, c, rest) {
     multiplied_is_commutative(a, rest)
-    first_term_stays(e, c, :zero, rest)
     multiplied_distributes(a, :term(e, c, :zero), rest)
     multiplied_by_term(a, e, c)
   }
@@ -167,8 +157,6 @@ pub proof fn sums_multiply(a: Form, b: Form, c: Form) {
 
   multiplied_distributes(c, a, b)
   multiplied_is_commutative(c, merged(a, b))
-  multiplied_is_commutative(c, a)
-  multiplied_is_commutative(c, b)
 }
 
 proof fn scaled_twice(e: Form, c: Int, f: Form, d: Int, a: Form) {
@@ -221,7 +209,6 @@ pub proof fn multiplied_keeps_order(a: Form, b: Form, c: Form) {
   claim is_less(multiplied(a, b), multiplied(a, c)) and is_less(multiplied(b, a), multiplied(c, a))
 
   multiplied_is_commutative(a, b)
-  multiplied_is_commutative(a, c)
   if a is :term(e, n, rest) {
     scaled_keeps_order(e, n, b, c)
     if rest != :zero { multiplied_keeps_order(rest, b, c) }
@@ -242,8 +229,6 @@ pub proof fn products_keep_order(a: Form, b: Form, c: Form, d: Form) {
     is_less(multiplied(a, b), multiplied(c, d))
   }
 
-  multiplied_by_zero(a)
-  multiplied_by_zero(c)
   if a != :zero and b != d { multiplied_keeps_order(a, b, d) }
   if d != :zero and a != c { multiplied_keeps_order(d, a, c) }
   order_is_transitive(multiplied(a, b), multiplied(a, d), multiplied(c, d))
@@ -260,7 +245,6 @@ pub proof fn bounds_are_kept(bound: Form, a: Form, b: Form) {
   merged_is_commutative(a, b)
   multiplied_is_commutative(a, b)
   sums_keep_order(a, :zero, a, b)
-  order_is_transitive(bound, a, merged(a, b))
   if b != :zero {
     multiplied_by_one(a)
     products_keep_order(a, one(), a, b)

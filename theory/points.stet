@@ -41,10 +41,8 @@ pub proof fn products_regroup(a: Form, b: Form, c: Form, d: Form) {
     == multiplied(multiplied(a, c), multiplied(b, d))
 
   multiplied_is_associative(a, b, multiplied(c, d))
-  multiplied_is_associative(b, c, d)
   multiplied_is_commutative(b, c)
   multiplied_is_associative(c, b, d)
-  multiplied_is_associative(a, c, multiplied(b, d))
 }
 
 proof fn powers_multiply(a: Form, m: Int, n: Int) {
@@ -76,7 +74,6 @@ pub proof fn Point.products_multiply(self, a: Form, b: Form) {
       multiplied_is_associative(power_of(x, m), @product_of(a_rest), @product_of(b))
     } else {
       @products_multiply(a, b_rest)
-      multiplied_is_commutative(@product_of(a), @product_of(b))
       multiplied_is_commutative(@product_of(a), @product_of(b_rest))
       multiplied_is_associative(power_of(y, n), @product_of(b_rest), @product_of(a))
     }

@@ -29,7 +29,6 @@ fn Formula.apply(self, children: [Polynomial], edit budget: Budget) -> Polynomia
       :product(a, b) => values[a].mul(values[b], edit budget)
     }
 
-    prove @expands(at, children, value)
     values.push(value)
   }
 

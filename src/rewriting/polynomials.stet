@@ -100,11 +100,10 @@ fn Polynomial.first_shortfall(self, needed: Polynomial) -> (Monomial, Ordinal)? 
   theirs = needed.monomials.value
   var next: Size = 0
   for at, monomial in theirs {
+    // Each of ours pays for at most one of theirs, and none is ever negative.
     invariant next <= ours.size and covers(ours[..next], theirs[..at])
 
     while next < ours.size and ours[next].variables.is_less_than(monomial.variables) {
-      invariant next <= ours.size and covers(ours[..next], theirs[..at])
-
       proof covering_with_a_spare(ours, next, theirs[..at])
       next += 1
     }

@@ -62,8 +62,6 @@ pub proof fn Measure.nothing_is_below_the_floor(self, expression: Expression) {
     if children.size > 0 {
       formula.is_at_least_its_child(formula.parts.size - 1, 0, children, @floor.form())
       forms.order_is_transitive(@floor.form(), children[0], formula.value(children))
-    } else {
-      prove children == []
     }
   }
 }

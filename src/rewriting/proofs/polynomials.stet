@@ -92,9 +92,6 @@ proof fn adding_next(
     }
 
     prove next.value_at(point) == merged(a, b)
-    prove total_at(ours[..i_after], point) == merged(total_at(ours[..i], point), a)
-    prove total_at(theirs[..j_after], point) == merged(total_at(theirs[..j], point), b)
-    prove total_at(sum + [next], point) == merged(total_at(sum, point), next.value_at(point))
     natural_products.sums_regroup(total_at(ours[..i], point), total_at(theirs[..j], point), a, b)
   }
 }

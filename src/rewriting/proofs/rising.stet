@@ -100,7 +100,6 @@ proof fn Formula.keeps_order(self, at: Int, child: Int, low: [Form], high: [Form
     @stays_positive(a, low, floor)
     @stays_positive(b, low, floor)
     @stays_normal(a, high)
-    @stays_normal(b, high)
     (low_a, low_b) = (@value_of_part(a, low), @value_of_part(b, low))
     (high_a, high_b) = (@value_of_part(a, high), @value_of_part(b, high))
     natural_products.sums_keep_order(low_a, low_b, high_a, high_b)
@@ -112,8 +111,5 @@ proof fn lowering_the_floor(new: Form, was: Form) {
   require not is_less(was, new)
   claim every leaf: Form {
     if is_at_most(was, leaf) { is_at_most(new, leaf) }
-  } by {
-    forms.order_is_total(new, was)
-    forms.order_is_transitive(new, was, leaf)
   }
 }

@@ -69,7 +69,6 @@ proof fn Measure.measuring_an_instance(
     @nothing_is_below_the_floor(expression)
     forms.order_is_total(@form_of(expression), @floor.form())
     differences.signed_order_extends_order(@form_of(expression), @floor.form())
-    prove point.height(variable) == differences.difference(@form_of(expression), @floor.form())
     differences.adding_the_difference(@form_of(expression), @floor.form())
   } else if @formulas.get(side.label) is some(formula) {
     prove every at in 0..side.children.size {
@@ -106,7 +105,6 @@ proof fn Measure.rewriting_the_top_lowers(
   differences.signed_order_is_transitive(@form_of(before), left, right)
   differences.signed_order_is_transitive(@form_of(before), right, @form_of(after))
   @nothing_is_below_the_floor(before)
-  @nothing_is_below_the_floor(after)
   differences.signed_order_extends_order(@form_of(before), @form_of(after))
   forms.order_is_total(@form_of(before), @form_of(after))
 }
@@ -157,7 +155,6 @@ proof fn Measure.lowering_a_child(self, before: Expression, after: Expression, a
         and is_at_most(@floor.form(), high[child])
     } by {
       @nothing_is_below_the_floor(after.children[child])
-      @nothing_is_below_the_floor(before.children[child])
     }
 
     formula.keeps_order(formula.parts.size - 1, at, low, high, @floor.form())
