@@ -1,5 +1,5 @@
 # ordinals
-Ordinals in Cantor normal form, for showing that a rewrite or a nested retry has to stop. They count on past infinity, as in `w^w + w^2*3 + 5`, where `w` is the first infinite one, and yet no run of them can fall forever. So give each state of your process an ordinal, and check that every step lowers it.
+Ordinals in Cantor normal form, for showing that a rewrite or a nested retry has to stop. They count on past infinity, as in `w^w + w^2*3 + 5`, where `w` is the first infinite one, and yet no run of them can fall forever. So give each state of your process an ordinal, and check that every step lowers it. For rewrite rules, you can [check the rules themselves](#showing-that-rewrite-rules-stop), which covers every input.
 
 Add the package with `stet add DIR local/ordinals`, where DIR is this folder.
 
@@ -33,6 +33,7 @@ For a longer tour, with a buggy retry and a hydra, run `stet run demo/main.stet`
 | `a.checked_sub(b)` | The `r` for which `b + r` is `a`, or none if `b` is larger. |
 | `a.div_rem(b)` | The `q` and `r < b` for which `b*q + r` is `a`, or none if `b` is 0. |
 | `a.natural_sum(b)` | Adds like polynomials, in either order. Use it for independent parts of a process. |
+| `a.natural_product(b)` | Multiplies like polynomials, in either order, and adds exponents by the natural sum. |
 | `from_tuple([a, b, c])` | `w^2*a + w*b + c`, for any length. It fails on a negative part. |
 | `from_bag(items)` | The natural sum of `w^item` for each ordinal in the list. |
 | `from_tree(tree)` | The bag of the children's ordinals. For a tree type of your own, call `from_bag` on those. |
@@ -41,7 +42,49 @@ For a longer tour, with a buggy retry and a hydra, run `stet run demo/main.stet`
 
 Every version of this package saves the same text. So if Stet asks after an upgrade whether your saved ordinals still read as they did, answer with the `stet accept` command that it prints for `:same`.
 
+## Showing that rewrite rules stop
+Give each label a formula. If the rules pass the check, then each use of one lowers the ordinal of any expression that the measure fits, so rewriting has to stop.
+
+```stet
+import local/ordinals { FailedRule, parse_expression, parse_measure, parse_rules }
+
+fn main() {
+  measure = parse_measure("a = 0\nmul(x, y) = 2*x + y + 1")
+  for text in ["mul(mul(a, a), a)", "mul(a, mul(a, a))"] {
+    Console.print("{measure.ordinal_of(parse_expression(text))}")  // 3, and then 2
+  }
+
+  regroup = "mul(mul(?x, ?y), ?z) -> mul(?x, mul(?y, ?z))"
+  measure.check_rules(parse_rules(regroup))
+  Console.print("regrouping always stops")
+
+  swap = "mul(?x, ?y) -> mul(?y, ?x)"
+  measure.check_rules(parse_rules("{regroup}\n{swap}")) catch FailedRule(problem) {
+    Console.print("{problem}")  // rule 2 fails: the constant is 1 on the left and 1 on the right
+  }
+}
+```
+
+**Rules that fail may still stop.** A failure only says that this check can't show it with this measure, so try another.
+
+| Call | What it does |
+|-|-|
+| `parse_expression(text)`, `Expression.new(label, children)` | Read or build an expression. A label is an ASCII letter, followed by any letters, digits or underscores. |
+| `"{e}"`, `e.label`, `e.children` | Print one, or look inside. There's no `==`, which would overflow the stack on a deep one, so compare texts, and use those as keys. |
+| `parse_measure(text)` | Reads one label's formula from each line. `measure.floor` is the smallest ordinal of a label without children. |
+| `measure.ordinal_of(e)` | Applies the label's formula to the children's ordinals. It fails with `Misfit` on an unknown label or a wrong number of children. |
+| `parse_rules(text)` | Reads one `LEFT -> RIGHT` from each line. A variable such as `?x` stands for any expression. |
+| `measure.check_rules(rules)` | Fails with `FailedRule`, which has the first failing rule's `number`, from 1. Its `reason` is a misfit, or else the two constants, or else a product of variables and its two coefficients. |
+
+- A formula has its children's names, whole numbers, ordinals in brackets such as `[w^2 + 1]`, `+`, `*` and parentheses. `+` and `*` are the natural sum and product.
+- A measure needs a label without children, or it fails with `NoFloor`. Each formula has to rise whenever one child does, for all children from the floor up, or it fails with `NotRising`. So `x*y` needs a floor above 0.
+- The check puts floor + x for each variable x, and multiplies out both sides. A rule passes exactly when its left side has the greater constant, and at least the right's coefficient for each product of variables.
+- Blank lines are skipped. Malformed text fails with a `ParseError`, which has its line and column. So does a label that's defined twice, a child's name that's repeated, or a name that isn't a child's.
+
 ## Sizes
+- `ordinal_of` and `check_rules` fail with `TooMuchWork` if the answer is too large to work out in `max_work` steps, as repeated squaring soon is. So does `parse_measure`, in finding the floor. **The default is 2,000,000,000** for each call, so pass more if you want more. A step is about one operation on 64 bits, and the memory that's in use counts too. The slowest refusal that we found takes about a second in a native build, and JavaScript and Wasm are some ten times slower.
+- Expressions, rules and formulas have no limit on depth, on any target. The default `max_work` measures a list of 100,000 items, even if each adds a digit to the answer, but not if each adds a term.
+- An expression that you build from shared parts costs as much to measure or print as one that isn't. Printing and `natural_product` have no limit.
 - `pow` fails with `TooLarge` if a finite base's power needs more than `max_size` bits in its coefficient, or an infinite base's multiplies out to more than that many terms. The default is 1,000,000, so pass more if you want more. A refusal costs at most a few times what a power at the limit does. Limit the length of outside operands, since `max_size` counts terms and bits, and not memory. Each term can be as long as the operands.
 - `parse` refuses exponents that are nested over 100,000 deep, unless you pass another `max_depth`. Reading JSON always has that limit, though writing it doesn't, so save a deeper ordinal as bytes. Limit the length of outside text yourself.
 - The limit is 100,000 in native, JavaScript and Wasm builds alike. On each, whatever it allows can be compared, printed and used as a key.
@@ -65,6 +108,7 @@ These hold for every call that returns, so they don't rule out running out of st
 - Where `pow` gives an answer, `a^0` is 1, `a^1` is `a`, and `a^(b + c)` is `a^b * a^c`. If `a` is above 1, then `a^b` and `a^c` compare just as `b` and `c` do.
 - Any ordinal can be divided by any but 0. The divisor times the quotient plus the remainder is the dividend, and the remainder is less than the divisor.
 - The natural sum ignores order and grouping, and falls when either part does.
+- The natural product ignores order and grouping, distributes over the natural sum, and falls when either factor does, unless the other is 0. It multiplies powers of `w` by taking the natural sum of their exponents.
 
 **Measures**
 - The ordinal of a tuple, a bag or a tree falls, stays level or rises exactly when that value does, in these orders:
@@ -74,7 +118,16 @@ These hold for every call that returns, so they don't rule out running out of st
 - Replacing an item by any number of smaller ones lowers a bag. Removing a subtree lowers a tree, even if the branches that lost it are then copied.
 - A descent check passes exactly the runs that fall at every step, and otherwise names the first step that doesn't. A run that repeats an ordinal never passes.
 
+**Rewrite rules**
+
+These are about a measure, rules and expressions once they've been read. Reading their text is only tested. src/rewriting/proofs/ defines the terms.
+- If rules pass the check, then using one once, anywhere in an expression that the measure fits, gives another that it fits, with a lower ordinal. The variables may stand for any expressions that it fits. Rules that can rewrite such an expression back to itself never pass.
+- Where `ordinal_of` gives an answer, that's the label's formula applied to the children's ordinals, and isn't below the floor. It only answers if the measure fits, and only fails with `Misfit` if it doesn't.
+
 ## What's only tested
+- That expressions, measures and rules are read and printed as described, and that the floor is some label's ordinal.
+- That the check passes every rule that it should, and gives the right reason for the others, against a plain model. That a measure is only refused when it should be. The proofs would allow refusing too much.
+- That expressions, rules and formulas 100,000 deep work natively and as JavaScript and Wasm, and that `max_work` stops what's too large.
 - The whole trip through JSON or bytes. The proofs stop at the text that those formats are given and hand back.
 - That the written form is the usual notation, and that other spellings, such as `ω^2·3`, mean what they should. The proofs only hold the code to the rules in theory/.
 - That equal ordinals are the same key in a Map or a Set.
@@ -84,4 +137,4 @@ These hold for every call that returns, so they don't rule out running out of st
 - That an ordinal with a million levels reads back from bytes.
 - Large inputs: 200,000 terms or digits, a million bits, and 100,000 levels. Nothing is proved about time, including that of a refusal by `pow`.
 
-That no run of ordinals falls forever is a classical theorem, which isn't proved here. And a check only covers the run that it sees, so it doesn't prove that your process stops on other inputs.
+That no run of ordinals falls forever is a classical theorem, which isn't proved here. And a descent check only covers the run that it sees, so it doesn't prove that your process stops on other inputs.
