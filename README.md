@@ -82,7 +82,7 @@ fn main() {
 - Blank lines are skipped. Malformed text fails with a `ParseError`, which has its line and column. So does a label that's defined twice, a child's name that's repeated, or a name that isn't a child's.
 
 ## Sizes
-- `ordinal_of` and `check_rules` fail with `TooMuchWork` if the answer is too large to work out in `max_work` steps, as repeated squaring soon is. So does `parse_measure`, in finding the floor. **The default is 2,000,000,000** for each call, so pass more if you want more. A step is about one operation on 64 bits, and the memory that's in use counts too. The slowest refusal that we found takes about a second in a native build, and JavaScript and Wasm are some ten times slower.
+- `ordinal_of` and `check_rules` fail with `TooMuchWork` if the answer is too large to work out in `max_work` steps, as repeated squaring soon is. So does `parse_measure`, in finding the floor. **The default is 2,000,000,000** for each call, so pass more if you want more. A step is about one operation on 64 bits, and the memory that's in use counts too. The slowest refusal that we found takes under two seconds in a native build, and JavaScript and Wasm are some ten times slower.
 - Expressions, rules and formulas have no limit on depth, on any target. The default `max_work` measures a list of 100,000 items, even if each adds a digit to the answer, but not if each adds a term.
 - An expression that you build from shared parts costs as much to measure or print as one that isn't. Printing and `natural_product` have no limit.
 - `pow` fails with `TooLarge` if a finite base's power needs more than `max_size` bits in its coefficient, or an infinite base's multiplies out to more than that many terms. The default is 1,000,000, so pass more if you want more. A refusal costs at most a few times what a power at the limit does. Limit the length of outside operands, since `max_size` counts terms and bits, and not memory. Each term can be as long as the operands.

@@ -43,6 +43,11 @@ fn try_large() {
   )
   timed("many rules", () => passes(counting, "cons(?x, ?y) -> ?y\n".repeat(size)))
 
+  item = from_tuple(List.filled(20, 1))
+  timed("long list of large items", () => {
+    measured("a = [{item}]\ncons(x, y) = x + y", list) == from_tuple(List.filled(20, size + 1))
+  })
+
   names = List.filled_by(size, n => "x{n}")
   wide = "a = 1\nf({names.join(", ")}) = {names.join(" + (")}{")".repeat(size - 1)}"
   timed("many children", () => measured(wide, "f(a{", a".repeat(size - 1)})") == count)

@@ -25,7 +25,7 @@ const steps_per_visit = 128
 const words_per_term = 32
 
 // Without this charge, a call could fill many gigabytes before it ran out of steps.
-const steps_per_held_word = 32
+const steps_per_held_word = 8
 
 // `held` counts the words of the values that are still in use.
 type Budget { max_work: Size, spent: Size = 0, held: Size = 0 }
