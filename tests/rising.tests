@@ -1,4 +1,3 @@
-import arrays
 import ordinals { NotRising, parse_measure }
 
 fn verdict(measure: Str) -> Text {
@@ -22,7 +21,7 @@ expect "{NotRising { label: "f", child: "y" }}"
 
 // A formula, and its values with both children at the floor, with x one higher, and with y one
 // higher.
-data Probe { text: Text, values: [Int; 3] }
+data Probe { text: Text, values: List<Int> }
 
 // Every formula that has this many of 0, 1, x and y.
 fn probes(floor: Int, size: Int) -> List<Probe> {
@@ -39,8 +38,8 @@ fn probes(floor: Int, size: Int) -> List<Probe> {
   for left_size in 1..size {
     for a in probes(floor, left_size) {
       for b in probes(floor, size - left_size) {
-        sums = arrays.map([0, 1, 2], at => a.values[at] + b.values[at])
-        products = arrays.map([0, 1, 2], at => a.values[at] * b.values[at])
+        sums = List.filled_by(3, at => a.values[at] + b.values[at])
+        products = List.filled_by(3, at => a.values[at] * b.values[at])
         all.push(Probe { text: "({a.text} + {b.text})", values: sums })
         all.push(Probe { text: "({a.text}*{b.text})", values: products })
       }
@@ -53,7 +52,7 @@ fn probes(floor: Int, size: Int) -> List<Probe> {
 test "a small formula is refused exactly when raising a child leaves it level" {
   floor = each(0, 1)
   for probe in probes(floor, each(1..=4)) {
-    [lowest, with_x, with_y] = probe.values
+    (lowest, with_x, with_y) = (probe.values[0], probe.values[1], probe.values[2])
     expected = if with_x == lowest { "f x" } else if with_y == lowest { "f y" } else { "rises" }
     expect verdict("a = {floor}\nf(x, y) = {probe.text}") == expected
   }
