@@ -1,7 +1,7 @@
 # Notes
 
 ## Open questions
-None.
+- **Is it right to refuse an infinite part after a tuple's first?** The ticket asks for w^2*a + w*b + c on any ordinals, but there that breaks rule 5: (0, w) and (1, 0) would both be w, and the rise from (0, w^2) to (1, 0) would pass a descent check. No other answer works either, since nothing lies between the numbers (0, n) and w. So `from_ordinal_tuple` fails with `InfinitePart` on just those tuples. Measuring them would need another formula, with a bound for each part.
 
 ## Rules that must always hold
 1. Every ordinal has one written form: equal ordinals look the same, and different ones don't.
@@ -17,6 +17,7 @@ None.
 11. The natural product ignores order and grouping, distributes over the natural sum, and falls when either factor does, unless the other is 0.
 12. If rules pass the check, then using any of them once, anywhere in any expression that the measure fits, lowers that expression's ordinal.
 13. No text of an expression, a measure or rules causes a panic, on any target.
+14. A tuple of whole numbers, none of them negative, gets the same ordinal whether its parts are given as numbers or as ordinals.
 
 ## Other rules
 - Division is left division: the divisor times the quotient, in that order, plus the remainder.
@@ -31,7 +32,8 @@ None.
 - `parse` also accepts `ω`, `·`, ASCII spaces, tabs and line breaks between its parts, leading zeros, `^0`, `^1`, `*1`, terms that are 0, and `w^w^2` for `w^(w^2)`.
 - 0^0 is 1.
 - `max_size` only counts what a power's finite part multiplies out: terms for an infinite base that isn't a limit, and the coefficient's bits for a finite one. It doesn't count memory. A power that's 0 or 1 is never refused, and a `max_size` of 0 refuses all others.
-- A shorter tuple is measured as if it had zeros in front.
+- A shorter tuple is measured as if it had zeros in front, unless its first part is infinite. Then it only compares with tuples of its own length, since (w) and (1, 0) are both w.
+- A tuple's later parts have to be finite, even if only zeros come before them. The first that isn't is named, by its index from 0.
 - A run with fewer than two ordinals passes the descent check, and a run needn't end at 0.
 - A step that a `Descent` refuses changes nothing, and isn't counted.
 - The limit on depth is the same on every target, though that costs some speed.
