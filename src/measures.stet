@@ -36,6 +36,32 @@ pub fn from_tuple(parts: [Int]) -> Ordinal fails NegativePart {
   of_terms(terms)
 }
 
+// An infinite part would reach into the place of the one before it, so that (0, w) would be level
+// with (1, 0). Only the first part has nothing before it.
+pub data InfinitePart { index: Size, value: Ordinal }
+
+InfinitePart is Shown {
+  fn text(self) -> Text {
+    "the tuple's part at index {@index} is {@value}, but only the first may be infinite"
+  }
+}
+
+// Like `from_tuple`, for parts that are ordinals. The first may be any ordinal, such as a bag's,
+// and the others may be numbers of any size.
+pub fn from_ordinal_tuple(parts: [Ordinal]) -> Ordinal fails InfinitePart {
+  first = parts.first() else return Ordinal.zero()
+
+  // Each later part is one term. Adding them one at a time would take n^2 steps.
+  var terms = List<Term>()
+  for index in 1..parts.size {
+    coefficient = parts[index].to_nat() else fail InfinitePart { index, value: parts[index] }
+    if coefficient.is_zero() { continue }
+    terms.push(Term { exponent: Ordinal.from_int(parts.size - 1 - index), coefficient })
+  }
+
+  Ordinal.omega_to(Ordinal.from_int(parts.size - 1)).mul(first).add(of_terms(terms))
+}
+
 // Returns the natural sum of w^item for each item. Their order doesn't matter, and it falls when an
 // item is removed, or is replaced by any number of smaller ones.
 pub fn from_bag(items: [Ordinal]) -> Ordinal {
