@@ -2,7 +2,9 @@
 
 import bytes
 import json
-import ordinals { Ordinal, Tree, check_descent, from_bag, from_tree, from_tuple, parse }
+import ordinals {
+  Ordinal, Tree, check_descent, from_bag, from_ordinal_tuple, from_tree, from_tuple, parse,
+}
 
 const width = 200_000
 const height = 100_000
@@ -20,6 +22,12 @@ fn try_wide() {
   wide = from_tuple(List.filled(width, 1))
   items = List.filled_by(width, n => Ordinal.from_int(n * 7919 % width))
   timed("bag", () => from_bag(items) == wide)
+  ones = List.filled(width, Ordinal.one())
+  timed("tuple of ordinals", () => from_ordinal_tuple(ones) == wide)
+  timed("tuple with a wide part", () => {
+    from_ordinal_tuple([wide] + ones) == from_tuple(List.filled(2 * width, 1))
+  })
+
   timed("power", () => parse("w + 1").pow(Ordinal.from_int(width - 1)) == wide)
   timed("written form", () => parse("{wide}") == wide)
   timed("sum", () => wide.add(wide).checked_sub(wide) == wide)
@@ -39,6 +47,7 @@ fn try_deep() {
   timed("deep written form", () => parse("{tower}") == tower)
   timed("deep JSON", () => json.try_decode<Ordinal>(json.encode(tower)) == tower)
   timed("deep saved form", () => bytes.try_decode<Ordinal>(bytes.encode(tower)) == tower)
+  timed("deep tuple", () => from_ordinal_tuple([tower, Ordinal.one()]) == tower.add(Ordinal.one()))
   timed("deep power", () => Ordinal.from_int(2).pow(tower) == Ordinal.omega_to(tower))
 }
 
@@ -46,6 +55,7 @@ fn try_long() {
   long = parse("1" + "0".repeat(width))
   timed("long power", () => Ordinal.from_int(10).pow(Ordinal.from_int(width)) == long)
   timed("long exponent", () => Ordinal.omega().pow(long) == Ordinal.omega_to(long))
+  timed("long tuple", () => from_ordinal_tuple([long, long]) == Ordinal.omega().mul(long).add(long))
   timed("long written form", () => "{long}".size == width + 1)
 }
 

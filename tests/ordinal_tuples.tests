@@ -40,6 +40,13 @@ test "a worker may gain tries when it splits a job, but not otherwise" {
   expect check_descent(run) fails NotDescending { step: 3, .. }
 }
 
+test "a tuple may have 100,000 parts" {
+  ordinal = from_ordinal_tuple([Ordinal.omega()] + List.filled(99_999, Ordinal.one()))
+  expect ordinal.terms().size == 100_000
+  text = "{ordinal}"
+  expect text.starts_with("w^100000 + w^99998 + w^99997 + ") and text.ends_with(" + w^2 + w + 1")
+}
+
 test "whole numbers get the same ordinal either way" (numbers: List<Natural>) {
   expect from_ordinal_tuple(numbers.map(n => Ordinal.from_int(n)))
     == from_tuple(numbers.map(n => Int(n)))

@@ -3,7 +3,8 @@
 
 import json
 import ordinals {
-  Expression, Ordinal, ParseError, parse, parse_expression, parse_measure, parse_rules,
+  Expression, InfinitePart, Ordinal, ParseError, from_ordinal_tuple, parse, parse_expression,
+  parse_measure, parse_rules,
 }
 
 const depth = 100_000
@@ -59,6 +60,13 @@ test "so can a text that forks again and again" {
   }
 
   check_usable(text, text, "{text} + 1")
+}
+
+test "a tuple with a deep part is measured, or refused" {
+  set_time_limit(120s)
+  deep = parse(Shape.chain.written(2))
+  expect from_ordinal_tuple([deep, Ordinal.one()]) == deep.add(Ordinal.one())
+  expect from_ordinal_tuple([Ordinal.one(), deep]) fails InfinitePart { index: 1, value: deep }
 }
 
 test "a deep expression is read, printed and measured" {
