@@ -29,7 +29,7 @@ import system
 import ./theory/differences { signed_order }
 import ./theory/division { quotient_of }
 import ./theory/forms { is_less, is_normal, is_signed, order_of }
-import ./theory/measures { bag_form, tuple_form }
+import ./theory/measures { bag_form, ordinal_tuple_form, tuple_form }
 import ./theory/natural { merged }
 import ./theory/natural_products { is_at_most, multiplied, scaled_by }
 import ./theory/points { Point, origin }

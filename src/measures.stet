@@ -49,16 +49,38 @@ InfinitePart is Shown {
 // Like `from_tuple`, for parts that are ordinals. The first may be any ordinal, such as a bag's,
 // and the others may be numbers of any size.
 pub fn from_ordinal_tuple(parts: [Ordinal]) -> Ordinal fails InfinitePart {
+  spec all = forms_of(parts)
+
+  claim fails == any index in 1..parts.size { not parts[index].is_finite() }
+  claim if succeeds { result.form() == ordinal_tuple_form(all) }
+  claim if fails InfinitePart { index, value } {
+    1 <= index < parts.size
+      and value.form() == parts[index].form()
+      and not value.is_finite()
+      and every earlier in 1..index { parts[earlier].is_finite() }
+  }
+
   first = parts.first() else return Ordinal.zero()
 
   // Each later part is one term. Adding them one at a time would take n^2 steps.
   var terms = List<Term>()
   for index in 1..parts.size {
+    invariant every earlier in 1..index { parts[earlier].is_finite() }
+    invariant if measures.are_finite(all[index..]) {
+      measures.are_finite(all[1..])
+        and ordinal_tuple_form(all[1..]) == followed_by(terms, ordinal_tuple_form(all[index..]))
+    }
+
     coefficient = parts[index].to_nat() else fail InfinitePart { index, value: parts[index] }
+    proof measures.finite_parts_are_terms(all[index..])
     if coefficient.is_zero() { continue }
-    terms.push(Term { exponent: Ordinal.from_int(parts.size - 1 - index), coefficient })
+    term = Term { exponent: Ordinal.from_int(parts.size - 1 - index), coefficient }
+    proof pushing(terms, term, ordinal_tuple_form(all[index + 1..]))
+    terms.push(term)
   }
 
+  proof joining(terms, [])
+  proof measures.finite_parts_are_terms(all[1..])
   Ordinal.omega_to(Ordinal.from_int(parts.size - 1)).mul(first).add(of_terms(terms))
 }
 

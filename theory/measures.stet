@@ -2,6 +2,8 @@
 
 import ./forms { Form, finite, is_below_power, is_less, is_normal, omega_to, order_is_total }
 import ./natural { coefficient_of, merged }
+import ./products { times }
+import ./sums { plus }
 
 // (a, b, c) is w^2*a + w*b + c.
 pub spec fn tuple_form(parts: [Int]) -> Form {
@@ -30,6 +32,32 @@ pub proof fn tuple_order_is_exact(a: [Int], b: [Int]) {
   claim (tuple_form(a) == tuple_form(b)) == (a == b)
 
   if a.size > 0 { tuple_order_is_exact(a[1..], b[1..]) }
+}
+
+// The same formula for parts that are ordinals, with the ordinary product and sum.
+pub spec fn ordinal_tuple_form(parts: [Form]) -> Form {
+  if parts.size == 0 { return :zero }
+  plus(times(omega_to(finite(parts.size - 1)), parts[0]), ordinal_tuple_form(parts[1..]))
+}
+
+pub spec fn are_finite(parts: [Form]) -> Bool {
+  every part in parts { is_normal(part) and part is :zero | :term(:zero, _, :zero) }
+}
+
+// Each finite part is a term of its own, unless it's 0.
+pub proof fn finite_parts_are_terms(parts: [Form]) {
+  claim if are_finite(parts) {
+    is_normal(ordinal_tuple_form(parts))
+      and is_below_power(ordinal_tuple_form(parts), finite(parts.size))
+  }
+
+  claim if are_finite(parts) and parts.size > 0 {
+    rest = ordinal_tuple_form(parts[1..])
+    ordinal_tuple_form(parts)
+      == if parts[0] is :term(_, c, _) { :term(finite(parts.size - 1), c, rest) } else { rest }
+  }
+
+  if parts.size > 0 { finite_parts_are_terms(parts[1..]) }
 }
 
 // The natural sum of w^item for each item.
