@@ -3,8 +3,8 @@
 
 import system
 import ./ordinals {
-  Expression, Measure, Ordinal, Rule, Tree, check_descent, forms_of, from_bag, from_tree,
-  from_tuple,
+  Expression, Measure, Ordinal, Rule, Tree, check_descent, forms_of, from_bag, from_ordinal_tuple,
+  from_tree, from_tuple,
 }
 import ./theory/forms
 import ./theory/limits { precedes }
@@ -360,6 +360,32 @@ pub fn a_leading_zero_changes_no_tuple(parts: [Int]) -> Bool {
 
   longer = [0] + parts
   are_equal(from_tuple(longer), from_tuple(parts))
+}
+
+pub fn numbers_and_ordinals_make_the_same_tuple(numbers: [Int]) -> Bool {
+  require numbers.all(number => number >= 0)
+  claim succeeds and result
+
+  parts = numbers.map(number => Ordinal.from_int(number))
+  proof measures.numbers_agree(numbers, forms_of(parts))
+  are_equal(from_ordinal_tuple(parts), from_tuple(numbers))
+}
+
+// No two tuples of one length are measured out of order, whatever their parts are.
+pub fn ordinal_tuples_compare_exactly(a: [Ordinal], b: [Ordinal]) -> Int {
+  require a.size == b.size
+  claim if succeeds {
+    (result < 0) == measures.is_smaller_ordinal_tuple(forms_of(a), forms_of(b))
+      and (result == 0) == (forms_of(a) == forms_of(b))
+      and (result > 0) == measures.is_smaller_ordinal_tuple(forms_of(b), forms_of(a))
+  }
+
+  claim succeeds == every at in 1..a.size { a[at].is_finite() and b[at].is_finite() }
+
+  order = compared(from_ordinal_tuple(a), from_ordinal_tuple(b))
+  proof measures.ordinal_tuple_order_is_exact(forms_of(a), forms_of(b))
+  proof measures.ordinal_tuple_order_is_exact(forms_of(b), forms_of(a))
+  order
 }
 
 // A bag's ordinal falls or rises exactly when the bag does, in the multiset order.
