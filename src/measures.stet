@@ -65,7 +65,6 @@ pub fn from_ordinal_tuple(parts: [Ordinal]) -> Ordinal fails InfinitePart {
   // Each later part is one term. Adding them one at a time would take n^2 steps.
   var terms = List<Term>()
   for index in 1..parts.size {
-    invariant every earlier in 1..index { parts[earlier].is_finite() }
     invariant if measures.are_finite(all[index..]) {
       measures.are_finite(all[1..])
         and ordinal_tuple_form(all[1..]) == followed_by(terms, ordinal_tuple_form(all[index..]))

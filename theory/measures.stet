@@ -64,7 +64,6 @@ pub proof fn numbers_agree(numbers: [Int], parts: [Form]) {
   require parts.size == numbers.size, every at in 0..parts.size { parts[at] == finite(numbers[at]) }
   claim ordinal_tuple_form(parts) == tuple_form(numbers)
 
-  finite_parts_are_terms(parts)
   if parts.size > 0 { numbers_agree(numbers[1..], parts[1..]) }
 }
 
@@ -84,7 +83,6 @@ proof fn higher_place_decides(e: Form, a: Form, a_rest: Form, b: Form, b_rest: F
   sums.plus_undoes_minus(b, a)
   products.times_distributes(omega_to(e), a, gap)
   products.times_is_normal(omega_to(e), a)
-  products.times_is_normal(omega_to(e), gap)
   shared = times(omega_to(e), a)
   gain = times(omega_to(e), gap)
   sums.plus_is_associative(shared, gain, b_rest)
@@ -92,8 +90,9 @@ proof fn higher_place_decides(e: Form, a: Form, a_rest: Form, b: Form, b_rest: F
   sums.plus_keeps_order(shared, a_rest, plus(gain, b_rest))
   if gap is :term(f, _, _) { sums.plus_keeps_order(e, :zero, f) }
   if a_rest is :term(g, _, _) and gain is :term(h, _, _) { forms.order_is_transitive(g, e, h) }
+
+  // The gap isn't 0, so the gain is at least w^e.
   prove is_less(a_rest, gain)
-  sums.plus_keeps_order(gain, :zero, b_rest)
   forms.order_is_transitive(a_rest, gain, plus(gain, b_rest))
 }
 
