@@ -35,12 +35,36 @@ For a longer tour, with a buggy retry and a hydra, run `stet run demo/main.stet`
 | `a.natural_sum(b)` | Adds like polynomials, in either order. Use it for independent parts of a process. |
 | `a.natural_product(b)` | Multiplies like polynomials, in either order, and adds exponents by the natural sum. |
 | `from_tuple([a, b, c])` | `w^2*a + w*b + c`, for any length. It fails on a negative part. |
+| `from_ordinal_tuple([a, b, c])` | The same, for [parts that are ordinals](#a-tuple-of-ordinals), by the ordinary product and sum. It fails on an infinite part after the first. |
 | `from_bag(items)` | The natural sum of `w^item` for each ordinal in the list. |
 | `from_tree(tree)` | The bag of the children's ordinals. For a tree type of your own, call `from_bag` on those. |
 | `check_descent(run)` | Fails with the first step that doesn't decrease, and its two ordinals. |
 | `Descent.new(start)`, `step_to(next)` | The same check, made while the process runs. |
 
 Every version of this package saves the same text. So if Stet asks after an upgrade whether your saved ordinals still read as they did, answer with the `stet accept` command that it prints for `:same`.
+
+## A tuple of ordinals
+A tuple's first part may be any ordinal, such as a bag's or an expression's. The others may be numbers of any size.
+
+```stet
+import local/ordinals { Descent, Natural, Ordinal, from_bag, from_ordinal_tuple }
+
+// (bag of jobs left, tries left): splitting a job may allow any number of tries.
+fn state(job_sizes: [Natural], tries_left: Natural) -> Ordinal {
+  jobs = from_bag(job_sizes.map(size => Ordinal.from_int(size)))
+  from_ordinal_tuple([jobs, Ordinal.from_int(tries_left)])
+}
+
+fn main() {
+  var descent = Descent.new(state([3], 0))  // w^4
+  descent.step_to(state([2, 2, 2], 1000))
+  descent.step_to(state([2, 2, 2], 999))
+  Console.print("{descent.current}")  // w^3*3 + 999
+}
+```
+
+- **Only the first part may be infinite.** A later one fails with `InfinitePart`, which has its `index` and `value`. The formula would make `(0, w)` level with `(1, 0)`, and `(0, w^2)` higher, so a descent check could pass a step that rises.
+- Keep a run's tuples to one length if their first part can be infinite, since `(w)` and `(1, 0)` are both `w`.
 
 ## Showing that rewrite rules stop
 Give each label a formula. If the rules pass the check, then each use of one lowers the ordinal of any expression that the measure fits, so rewriting has to stop.
@@ -112,9 +136,11 @@ These hold for every call that returns, so they don't rule out running out of st
 
 **Measures**
 - The ordinal of a tuple, a bag or a tree falls, stays level or rises exactly when that value does, in these orders:
-  - Tuples of one length compare by their first difference, and a leading zero changes nothing. Only a tuple with a negative part is refused, and the first such part is named.
+  - Tuples of one length compare by their first difference, whether their parts are numbers or ordinals. A leading zero changes nothing in a tuple of numbers.
   - Two bags are level if they have the same items, in any order. Otherwise, take the largest item that they don't have equally often. The bag with fewer of it is smaller.
   - Trees compare as the bags of their children do.
+- `from_tuple` refuses exactly the tuples with a negative part, and `from_ordinal_tuple` those with an infinite part after the first. Each names the first such part.
+- Any answer of `from_ordinal_tuple` is `w^2*a + w*b + c`, or the like for its length. Whole numbers that aren't negative get the same ordinal from both calls.
 - Replacing an item by any number of smaller ones lowers a bag. Removing a subtree lowers a tree, even if the branches that lost it are then copied.
 - A descent check passes exactly the runs that fall at every step, and otherwise names the first step that doesn't. A run that repeats an ordinal never passes.
 
@@ -132,7 +158,7 @@ These are about a measure, rules and expressions once they've been read. Reading
 - That the written form is the usual notation, and that other spellings, such as `ω^2·3`, mean what they should. The proofs only hold the code to the rules in theory/.
 - That equal ordinals are the same key in a Map or a Set.
 - The wording of failures, and where a `ParseError` points.
-- That order, sums, natural sums, products, powers, division, bags and trees agree with a slow, plain model.
+- That order, sums, natural sums, products, powers, division, tuples of ordinals, bags and trees agree with a slow, plain model.
 - That the deepest texts can be compared, printed and used as keys without running out of stack, natively and as JavaScript and Wasm in node.
 - That an ordinal with a million levels reads back from bytes.
 - Large inputs: 200,000 terms or digits, a million bits, and 100,000 levels. Nothing is proved about time, including that of a refusal by `pow`.
