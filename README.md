@@ -128,7 +128,9 @@ These hold for every call that returns, so they don't rule out running out of st
 **Arithmetic**
 - Sums, products and powers meet their textbook definitions: at 0, at `b + 1`, and at a limit, where the answer is the least bound of those on the way there.
 - Sums and products are associative, and `a*(b + c)` is `a*b + a*c`. If `b < c`, then `a + b < a + c`, and `a*b < a*c` unless `a` is 0. Adding undoes subtracting.
-- `pow` only refuses a power that really has more than `max_size` terms, or a first coefficient of more than that many bits. With a positive `max_size`, a power that it gives has at most that many terms, or no more than its base if that's a limit. A finite base's power, unless it's 0 or 1, is refused exactly when its coefficient has more than `max_size` bits. Nothing else about a term's size is bounded.
+- `pow` only refuses a power that really has more than `max_size` terms, or a first coefficient of more than that many bits.
+- A finite base's power, unless it's 0 or 1, is refused exactly when its coefficient has more than `max_size` bits.
+- With a positive `max_size`, any power that `pow` gives has at most that many terms. The exception is a limit base, such as `w^2 + w`, whose powers have no more terms than it does. For an infinite base, nothing bounds how long each term is.
 - Where `pow` gives an answer, `a^0` is 1, `a^1` is `a`, and `a^(b + c)` is `a^b * a^c`. If `a` is above 1, then `a^b` and `a^c` compare just as `b` and `c` do.
 - Any ordinal can be divided by any but 0. The divisor times the quotient plus the remainder is the dividend, and the remainder is less than the divisor.
 - The natural sum ignores order and grouping, and falls when either part does.
@@ -136,7 +138,7 @@ These hold for every call that returns, so they don't rule out running out of st
 
 **Measures**
 - The ordinal of a tuple, a bag or a tree falls, stays level or rises exactly when that value does, in these orders:
-  - Tuples of one length compare by their first difference, whether their parts are numbers or ordinals. A leading zero changes nothing in a tuple of numbers.
+  - Tuples of one length compare by their first difference. That covers every tuple that `from_tuple` or `from_ordinal_tuple` accepts. A leading zero changes nothing in a tuple of numbers.
   - Two bags are level if they have the same items, in any order. Otherwise, take the largest item that they don't have equally often. The bag with fewer of it is smaller.
   - Trees compare as the bags of their children do.
 - `from_tuple` refuses exactly the tuples with a negative part, and `from_ordinal_tuple` those with an infinite part after the first. Each names the first such part.
@@ -146,14 +148,17 @@ These hold for every call that returns, so they don't rule out running out of st
 
 **Rewrite rules**
 
-These are about a measure, rules and expressions once they've been read. Reading their text is only tested. src/rewriting/proofs/ defines the terms.
+A measure *fits* an expression if it defines each of its labels, with that number of children. src/rewriting/proofs/ has the exact definitions.
 - If rules pass the check, then using one once, anywhere in an expression that the measure fits, gives another that it fits, with a lower ordinal. The variables may stand for any expressions that it fits. Rules that can rewrite such an expression back to itself never pass.
 - Where `ordinal_of` gives an answer, that's the label's formula applied to the children's ordinals, and isn't below the floor. It only answers if the measure fits, and only fails with `Misfit` if it doesn't.
 
+These proofs begin once a measure, rules and expressions have been read, so reading their text is only tested. They also don't promise an answer: they'd allow any measure or rule to be refused, and any call, even of `ordinal_of`, to fail with `TooMuchWork`. Nor do they show that `max_work` limits time or memory.
+
 ## What's only tested
 - That expressions, measures and rules are read and printed as described, and that the floor is some label's ordinal.
-- That the check passes every rule that it should, and gives the right reason for the others, against a plain model. That a measure is only refused when it should be. The proofs would allow refusing too much.
-- That expressions, rules and formulas 100,000 deep work natively and as JavaScript and Wasm, and that `max_work` stops what's too large.
+- That the check passes every rule that it should, and gives the right reason for the others, against a plain model. That a measure is only refused when it should be, and that `Misfit` names the right label.
+- That expressions, rules and formulas 100,000 deep work natively and as JavaScript and Wasm.
+- That `max_work` stops what's too large, in a native build. In JavaScript, a short text can exhaust the heap before the default stops it (see REVIEWS.md).
 - The whole trip through JSON or bytes. The proofs stop at the text that those formats are given and hand back.
 - That the written form is the usual notation, and that other spellings, such as `ω^2·3`, mean what they should. The proofs only hold the code to the rules in theory/.
 - That equal ordinals are the same key in a Map or a Set.
