@@ -34,3 +34,35 @@ README.md or NOTES.md names each of these gaps. This is what they come to.
 - **`from_tree` panics on a deep tree outside native builds:** on a chain of 5,000 as Wasm, and of 10,000 as JavaScript.
 - **JSON writes an ordinal that's 100,001 deep without complaint,** and then refuses to read it.
 - **Forged bytes can overflow a caller's stack.** An ordinal 3,000,000 deep was read, printed and compared, but a caller's recursion through its `terms()` panicked.
+
+## 2027-01-08, of 4834aff
+One minor bug, about speed. No wrong ordinal or verdict turned up. The code hasn't changed since the review above, so its two bugs are still open.
+
+**Tried,** where that review didn't look:
+- 144,000 measures and 45,000 texts of rules, about half of them malformed, against separate readers written in Python. They agreed on what's refused and on which line, on `NotRising`, and on finite values. Each rule that passed fell at the numbers that were put into it.
+- 2,000 products, differences and divisions with coefficients of thousands of digits, built from known answers, natively and as JavaScript and Wasm.
+- The package inside a library that Python and node call, with 200,000 terms or children, expressions a million deep, and Sets of ordinals that are nearly alike. Ordinals 100,000 deep also worked on a thread with 256 KB of stack.
+- Deep inputs in tasks and parallel loops, one measure shared by several threads, CSV, and JSON keys that spell one ordinal in two ways.
+- Five earlier versions, which all save a sample as today's does, and an upgrade from the oldest by README.md's `:same` advice. `stet prove deps` passes in an importer, and `stet release` in the package.
+- Forging an `Expression`, a `Measure` or a `Descent` from outside, by `..` or through a format, which doesn't compile.
+
+### Bugs
+1. **One more level of depth makes `mul` 1,400 times slower, and `div_rem` 140 times.** This is minor, since the answers are right and the input is unusual: it has to be both wide and about 100 deep.
+   - Input, in a native `stet build`:
+     ```stet
+     tower = parse("w^".repeat(99) + "2")
+     a = Ordinal.omega_to(tower.add(from_tuple(List.filled(100_000, 1))))
+     b = from_bag(List.filled_by(20_000, n => Ordinal.omega_to(tower).add(Ordinal.from_int(n))))
+     product = a.mul(b)
+     division = b.div_rem(a)
+     ```
+   - Right answer: `b` as the product and as the quotient, in under a second. With 98 in place of 99, the two calls take 0.03 s and 0.5 s, and the operands and answers are hardly any smaller.
+   - What it did: it gave those answers after 44 s and 76 s. The time grows with the 100,000 times the 20,000, and no limit applies to either call.
+
+### For the owner to decide
+README.md names each of these gaps, or the limit behind it.
+- **A short power ends the whole process in JavaScript.** `w^(w^5 + w^4 + w^3 + w^2 + w + 1) + 1` to the power 999999 is within the default `max_size`. Node, with its default heap of 4 GB, aborted after 66 s with "JavaScript heap out of memory". Native and Wasm builds answer in about 3 s, with 1.2 GB. README.md's advice is to limit the length of outside operands, but these are 37 and 6 bytes, so it takes a lower `max_size`.
+- **The earlier review's first bug depends on node's heap.** With 4 GB, both of its inputs fail properly with `TooMuchWork`, after 9 s and 22 s, but the process grows to over 5 GB.
+- **`from_tree` has less stack in a native library than README.md's 100,000 levels for a program.** Called from Python, it panics on a chain of 58,000, or of 6,700 on a thread with 1 MB. README.md only warns of JavaScript and Wasm.
+- **A rule with 16 variables can be too much work.** Under `a = 2` and `mul(x, y) = x*y`, the default refuses `mul(?x0, mul(?x1, … mul(?x15, a)…)) -> a`, and passes it with 15. A plain sum is refused at about 2,150 variables.
+- **`natural_product` has no limit, and takes 15 s** to square `w^6000 + w^5999 + … + w`, though the answer has only 11,999 terms.
