@@ -1,8 +1,5 @@
 # Notes
 
-## Open questions
-- **Is it right to refuse an infinite part after a tuple's first?** The ticket asks for w^2*a + w*b + c on any ordinals, but there that breaks rule 5: (0, w) and (1, 0) would both be w, and the rise from (0, w^2) to (1, 0) would pass a descent check. No other answer works either, since nothing lies between the numbers (0, n) and w. So `from_ordinal_tuple` fails with `InfinitePart` on just those tuples. Measuring them would need another formula, with a bound for each part.
-
 ## Rules that must always hold
 1. Every ordinal has one written form: equal ordinals look the same, and different ones don't.
 2. Any two ordinals can be compared, and the answers never contradict each other.
