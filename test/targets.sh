@@ -1,5 +1,5 @@
 #!/bin/sh
-# JavaScript and Wasm have far less stack than a native program, and accept the same texts.
+# JavaScript and Wasm have far less stack and memory than a native program, and the same limits.
 set -e
 
 if ! command -v node > /dev/null; then
@@ -7,5 +7,7 @@ if ! command -v node > /dev/null; then
   exit 0
 fi
 
-stet test tests/stack.tests --js
-stet test tests/stack.tests --wasm
+for file in tests/stack.tests tests/limits.tests; do
+  stet test "$file" --js
+  stet test "$file" --wasm
+done
