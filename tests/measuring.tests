@@ -1,5 +1,5 @@
 import ordinals {
-  Expression, Misfit, NoFloor, ParseError, TooMuchWork, parse_expression, parse_measure,
+  Expression, Measure, Misfit, NoFloor, ParseError, TooMuchWork, parse_expression, parse_measure,
 }
 
 const regrouping = "a = 0\nmul(x, y) = 2*x + y + 1"
@@ -87,4 +87,42 @@ test "an expression that shares its parts can't get around the limit" {
   var doubled = Expression("a")
   for _ in 0..100 { doubled = Expression("mul", [doubled, doubled]) }
   expect parse_measure(regrouping).ordinal_of(doubled, max_work: 100_000) fails TooMuchWork { .. }
+}
+
+// Which of a cell's children is the rest of the list.
+type Link = first | middle | last
+
+fn linked(item: Str, links: [Link]) -> Expression {
+  var list = copy item
+  for link in links {
+    list = match link {
+      :first => "cell({list}, {item}, {item})"
+      :middle => "cell({item}, {list}, {item})"
+      :last => "cell({item}, {item}, {list})"
+    }
+  }
+
+  parse_expression(list)
+}
+
+// Returns a limit that's enough, and is at most a quarter above the least that is.
+fn work_needed(measure: Measure, expression: Expression) -> Size {
+  var max_work: Size = 10_000
+  loop {
+    _ = measure.ordinal_of(expression, max_work) catch TooMuchWork(_) {
+      max_work += max_work / 4
+      continue
+    }
+
+    return max_work
+  }
+}
+
+test "how a list is nested doesn't decide whether it's too much work" (links: [Link; 30]) {
+  measure =
+    parse_measure("a = [w^3 + w^2 + w]\nb = 2*[w + 1]\nf(x) = x*x\ncell(x, y, z) = x + y + z")
+  item = each("a", "b", "f(b)")
+  leftward = linked(item, List.filled(links.size, Link.first))
+  expect measure.ordinal_of(linked(item, links), work_needed(measure, leftward))
+    == measure.ordinal_of(leftward)
 }
