@@ -11,6 +11,9 @@ pub type Expression {
 
   // The number of a variable such as ?x. Only a Rule's sides have those, and it keeps them private.
   variable: Size? = none,
+
+  // How many levels lie below this one.
+  height: Size = 0,
 }
   claim @variable is none or @children.size == 0
 
@@ -28,7 +31,13 @@ const name_characters = ascii_set_where(c => c is 'a'..='z' | 'A'..='Z' | '0'..=
 pub fn Expression.new(label: Str, take children: List<Expression> = []) -> Expression
     fails NotAName {
   if not is_name(label) { fail NotAName { label } }
-  Expression { label, children: Frozen.of(children) }
+  labeled(label, children)
+}
+
+fn labeled(take label: Text, take children: List<Expression>) -> Expression {
+  var height: Size = 0
+  for child in children { height = max(height, above(child.height)) }
+  Expression { label, children: Frozen.of(children), height }
 }
 
 fn is_name(text: Str) -> Bool {
@@ -82,7 +91,7 @@ fn read_expression(
         continue
       }
 
-      Expression { label, children: Frozen.of([]) }
+      labeled(label, [])
     }
 
     loop {
@@ -94,7 +103,7 @@ fn read_expression(
       }
 
       if not input.eat_token(")") { fail input.error("expected `,` or `)`") }
-      finished = Expression { label: parent.label, children: Frozen.of(parent.children) }
+      finished = labeled(parent.label, parent.children)
     }
   }
 }

@@ -46,9 +46,26 @@ fn Measure.check_fit(self, expression: Expression, edit budget: Budget) fails Mi
   }
 }
 
-// An expression, what the budget held when it was reached, and its first few children's
-// polynomials.
-type Visit { expression: Expression, held_before: Size, children: List<Polynomial> = [] }
+// An expression, what the budget held when it was reached, the position of its tallest child, and
+// the polynomials of the children that have had their turns, in that order.
+type Visit {
+  expression: Expression,
+  held_before: Size,
+  tallest: Size,
+  children: List<Polynomial> = [],
+}
+  claim @tallest < max(@expression.children.size, 1)
+
+fn Visit.new(expression: Expression, budget: Budget) -> Visit {
+  tallest = expression.children.find_max_by(child => child.height) else 0
+  Visit { expression, held_before: budget.held, tallest }
+}
+
+// The tallest child trades turns with the first. Otherwise a list that's nested to the right would
+// hold every item's value until its end was reached.
+fn Visit.child_at_turn(self, turn: Size) -> Size {
+  if turn == 0 { @tallest } else if turn == @tallest { 0 } else { turn }
+}
 
 // Multiplies out an expression that fits, with floor + x for each variable x.
 fn Measure.polynomial_of(self, expression: Expression, edit budget: Budget) -> Polynomial
@@ -56,35 +73,42 @@ fn Measure.polynomial_of(self, expression: Expression, edit budget: Budget) -> P
   proved require @fits(expression)
   claim if succeeds { @expands(expression, result) }
 
-  var visit = Visit { expression, held_before: budget.held }, parents = List<Visit>()
+  var visit = Visit(expression, budget), parents = List<Visit>()
   loop {
     invariant @is_right_so_far(visit) and @is_path(expression, parents, visit.expression)
 
-    if visit.expression.children.get(visit.children.size) is some(child) {
-      parents.push(replace(edit visit, Visit { expression: child, held_before: budget.held }))
+    if visit.expression.children.get(visit.child_at_turn(visit.children.size)) is some(child) {
+      parents.push(replace(edit visit, Visit(child, budget)))
       continue
     }
 
-    polynomial = @finish(visit, edit budget)
+    if visit.tallest > 0 { visit.children.swap(0, visit.tallest) }
+    polynomial = @finish(visit.expression, visit.children, edit budget)
     budget.keep_only(polynomial.words, since: visit.held_before)
     visit = parents.pop() else return polynomial
     visit.children.push(polynomial)
   }
 }
 
-fn Measure.finish(self, visit: Visit, edit budget: Budget) -> Polynomial fails TooMuchWork {
-  proved require @is_right_so_far(visit) and visit.children.size == visit.expression.children.size
-  claim if succeeds { @expands(visit.expression, result) }
+fn Measure.finish(
+  self,
+  expression: Expression,
+  children: [Polynomial],
+  edit budget: Budget,
+) -> Polynomial fails TooMuchWork {
+  proved require @fits(expression) and children.size == expression.children.size
+  proved require every at, child in children { @expands(expression.children[at], child) }
+  claim if succeeds { @expands(expression, result) }
 
-  if visit.expression.variable is some(variable) {
+  if expression.variable is some(variable) {
     floor = Polynomial.of_constant(@floor, edit budget)
     return floor.add(Polynomial.of_variable(variable, edit budget), edit budget)
   }
 
-  formula = @formulas.get(visit.expression.label) else never
+  formula = @formulas.get(expression.label) else never
   prove every point: Point {
-    values_at(visit.children, point) == @children_at(visit.expression, point)
+    values_at(children, point) == @children_at(expression, point)
   }
 
-  formula.apply(visit.children, edit budget)
+  formula.apply(children, edit budget)
 }

@@ -34,7 +34,9 @@ spec fn Measure.expands(self, expression: Expression, polynomial: Polynomial) ->
 spec fn Measure.is_right_so_far(self, visit: Visit) -> Bool {
   @fits(visit.expression)
     and visit.children.size <= visit.expression.children.size
-    and every at, child in visit.children { @expands(visit.expression.children[at], child) }
+    and every at, child in visit.children {
+      @expands(visit.expression.children[visit.child_at_turn(at)], child)
+    }
 }
 
 // Whether each of the parents is waiting for the next one's expression, and the last for `current`.
@@ -42,7 +44,7 @@ spec fn Measure.is_path(self, root: Expression, parents: [Visit], current: Expre
   parent = parents.last() else return identical(current, root)
   @is_right_so_far(parent)
     and parent.children.size < parent.expression.children.size
-    and identical(parent.expression.children[parent.children.size], current)
+    and identical(parent.expression.children[parent.child_at_turn(parent.children.size)], current)
     and @is_path(root, parents[..parents.size - 1], parent.expression)
 }
 
