@@ -1,7 +1,9 @@
 // Short or ordinary inputs that come near the default limits. test/targets.sh also runs this file
 // as JavaScript and as Wasm, where the test runner's heap is 2 GB.
 
-import ordinals { parse, parse_expression, parse_measure }
+import ordinals {
+  FailedRule, Ordinal, from_tuple, parse, parse_expression, parse_measure, parse_rules,
+}
 
 // Returns "w^count*coefficient + … + w^1*coefficient".
 fn falling_powers(count: Size, coefficient: Int = 1) -> Text {
@@ -14,4 +16,21 @@ test "a long list of large items is measured, nested either way" {
   list = parse_expression(opening.repeat(100_000) + "a" + closing.repeat(100_000))
   measure = parse_measure("a = [{falling_powers(40)}]\ncons(x, y) = x + y")
   expect measure.ordinal_of(list) == parse(falling_powers(40, 100_001))
+}
+
+test "a short measure that makes many wide values is read" {
+  set_time_limit(300s)
+  factors = List.filled_by(16, n => "[w^{1 << n} + 1]").join("*")
+  expect parse_measure("a = {factors}{"*2".repeat(60)}").floor
+    == from_tuple(List.filled(1 << 16, 1 << 60))
+}
+
+test "a rule that makes many long polynomials is checked" {
+  set_time_limit(300s)
+  measure = parse_measure("a = 1\nsq(x) = x*x\nf(x) = x{"*1".repeat(30_000)}")
+  rules = parse_rules("f({"sq(".repeat(8)}?x{")".repeat(8)}) -> a")
+  expect measure.check_rules(rules) fails FailedRule {
+    number: 1,
+    reason: :constants(Ordinal.one(), Ordinal.one()),
+  }
 }
