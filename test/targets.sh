@@ -11,3 +11,8 @@ for file in tests/stack.tests tests/limits.tests; do
   stet test "$file" --js
   stet test "$file" --wasm
 done
+
+built=$(mktemp -d)
+trap 'rm -r "$built"' EXIT
+stet build test/memory.stet --js "$built"
+node --max-old-space-size=64 "$built/memory.js" 64
