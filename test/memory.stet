@@ -12,7 +12,7 @@ type Bulk =
   | wide_exponents
   | deep_exponents
   | long_coefficients
-  | digits
+  | huge_coefficients
   | monomials
   | infinite_monomials
   | variables
@@ -29,9 +29,8 @@ fn nested(opening: Str, inner: Str, levels: Size) -> Text {
 // The expression that doubles a value's size for the nth time.
 fn Bulk.doubler(self, n: Size) -> Text {
   match self {
-    :terms | :deep_exponents | :long_coefficients => "power{n}"
+    :terms | :deep_exponents | :long_coefficients | :huge_coefficients => "power{n}"
     :wide_exponents => "tower{n}"
-    :digits => nested("square(", "seed", n)
     :monomials | :infinite_monomials => nested("square(", "?x", n)
     :variables => "?x{n}"
   }
@@ -41,6 +40,7 @@ fn Bulk.seed(self) -> Text {
   match self {
     :deep_exponents => "w^".repeat(100) + "2"
     :long_coefficients => "9".repeat(150)
+    :huge_coefficients => "9".repeat(5000)
     :infinite_monomials => "w"
     else => "3"
   }
@@ -70,8 +70,9 @@ fn is_refused(bulk: Bulk, holder: Holder, doublings: Size, megabytes: Size) -> B
     value = "grow({value}, {bulk.doubler(n)})"
   }
 
-  // Together these would have 5,000 terms for each megabyte, which is more than fits.
-  (hold, left) = holder.holding(value, (5000 * megabytes) >> doublings)
+  // 5,000 terms for each megabyte are more than fit. With many more copies, the rule's text
+  // wouldn't be short.
+  (hold, left) = holder.holding(value, min((5000 * megabytes) >> doublings, 2500))
   measure = parse_measure("{labels}\n{hold}")
   max_work = default_max_work / 2048 * megabytes
   measure.check_rules(parse_rules("{left} -> zero"), max_work) catch TooMuchWork(_) { return true }
@@ -83,7 +84,7 @@ fn main() {
   for bulk in Bulk.all {
     var refusals = 0, slowest = 0s
     for doublings in 0..20 {
-      if not [2, 32, 64, 128, 256].has((1 << doublings) / megabytes) { continue }
+      if not [1, 16, 128, 512, 1024].has((8 << doublings) / megabytes) { continue }
       for holder in Holder.all {
         start = Clock.monotonic()
         if is_refused(bulk, holder, doublings, megabytes) { refusals += 1 }

@@ -21,13 +21,17 @@ pub const default_max_work = 2_000_000_000
 // What it costs to visit a label or a part of a formula, however small its value is.
 const steps_per_visit = 128
 
-// What a term or a polynomial counts as, apart from its digits.
+// What a term, a list of terms or a polynomial counts as, apart from its digits.
 const words_per_term = 32
 
-// Without this charge, a call could fill many gigabytes before it ran out of steps.
-const steps_per_held_word = 8
+// JavaScript may keep each 64 bits of a number as an object of its own.
+const held_words_per_limb = 4
 
-// `held` counts the words of the values that are still in use.
+// This keeps a default call within a 2 GB heap in JavaScript, where each word that's counted takes
+// up to 11 bytes. test/memory.stet tries it.
+const steps_per_held_word = 16
+
+// `held` counts the words that the call has built and is still using.
 type Budget { max_work: Size, spent: Size = 0, held: Size = 0 }
 
 fn Budget.spend(edit self, steps: Natural, words: Size = 0) fails TooMuchWork {
@@ -45,19 +49,32 @@ fn Budget.keep_only(edit self, words: Size, since: Size) fails TooMuchWork {
   @spend(0, words)
 }
 
-// Pays for making and holding an ordinal. Parts that share memory count each time, since comparing
-// or printing it visits them each time.
-fn Budget.pay_for(edit self, ordinal: Ordinal) fails TooMuchWork {
-  var sum = ordinal, pending = List<Ordinal>()
+fn Budget.release(edit self, words: Size) {
+  @held = Size.of(@held - words) else panic("only what's held is released")
+}
+
+// A value is only paid for once it's built, so first see that there's room for about this many
+// words.
+fn Budget.check_room(edit self, words: Size) fails TooMuchWork {
+  @spend(0, words)
+  @release(words)
+}
+
+// Pays for making an ordinal, and for holding this many of its top levels. Parts that share memory
+// count each time, since comparing or printing it visits them each time.
+fn Budget.pay_for(edit self, ordinal: Ordinal, built_levels: Size) fails TooMuchWork {
+  var sum = ordinal, levels = built_levels, pending = List<(Ordinal, Size)>()
   loop {
+    if levels > 0 { @spend(0, words_per_term) }
     for at, term in sum.outline() {
-      words = words_per_term + term.coefficient.bit_length() / 64
-      @spend(words, words)
+      limbs = term.coefficient.bit_length() / 64
+      held = if levels > 0 { words_per_term + limbs * held_words_per_limb } else { 0 }
+      @spend(words_per_term + limbs, held)
       exponent = sum.exponent(at)
-      if not exponent.is_zero() { pending.push(exponent) }
+      if not exponent.is_zero() { pending.push((exponent, max(levels - 1, 0))) }
     }
 
-    sum = pending.pop() else return
+    (sum, levels) = pending.pop() else return
   }
 }
 

@@ -2,7 +2,7 @@
 
 part of ordinals
 
-// A sum or a product holds the positions of two earlier parts.
+// A sum or a product holds the positions of two earlier parts, which no other part uses.
 type Part = constant(Ordinal) | child(Size) | sum(Size, Size) | product(Size, Size)
 
 // The last part is the whole formula. It's kept flat, so that no parentheses are too deep for the
@@ -15,9 +15,11 @@ fn Formula.apply(self, children: [Polynomial], edit budget: Budget) -> Polynomia
   proved require children.size == @children.size
   claim if succeeds { @expands(@parts.size - 1, children, result) }
 
-  var values = List<Polynomial>()
+  var values = List<Polynomial?>()
   for at, part in @parts {
-    invariant values.size == at and every done in 0..at { @expands(done, children, values[done]) }
+    invariant values.size == at and every done in 0..at {
+      if values[done] is some(value) { @expands(done, children, value) }
+    }
 
     value = match part {
       :constant(constant) => Polynomial.of_constant(constant, edit budget)
@@ -25,14 +27,33 @@ fn Formula.apply(self, children: [Polynomial], edit budget: Budget) -> Polynomia
         budget.spend(steps_per_visit)
         children[child]
       }
-      :sum(a, b) => values[a].add(values[b], edit budget)
-      :product(a, b) => values[a].mul(values[b], edit budget)
+      :sum(a, b) => operand(values, a).add(operand(values, b), edit budget)
+      :product(a, b) => operand(values, a).mul(operand(values, b), edit budget)
+    }
+
+    if part is :sum(a, b) | :product(a, b) {
+      @discard(a, edit values, edit budget)
+      @discard(b, edit values, edit budget)
     }
 
     values.push(value)
   }
 
-  values[values.size - 1]
+  operand(values, values.size - 1)
+}
+
+fn operand(values: [Polynomial?], at: Size) -> Polynomial {
+  require at < values.size
+
+  values[at] else panic("each part of a formula is used once")
+}
+
+// Frees a part's value, unless it's a child's, which other parts may need too.
+fn Formula.discard(self, at: Size, edit values: List<Polynomial?>, edit budget: Budget) {
+  require at < values.size <= @parts.size
+
+  if @parts[at] is not :child(_) { budget.release(operand(values, at).held) }
+  values[at] = none
 }
 
 // Within one pair of parentheses, the parts that are waiting for what follows a `+` and a `*`.

@@ -98,8 +98,14 @@ fn find_floor(formulas: Map<Text, Formula>, max_work: Size) -> Ordinal? fails To
     }
 
     if not formula.children.is_empty() { continue }
-    ordinal = formula.apply([], edit budget).constant()
-    if floor is some(lowest) and lowest.is_less_than(ordinal) { continue }
+    polynomial = formula.apply([], edit budget)
+    ordinal = polynomial.constant()
+    if floor is some(lowest) and lowest.is_less_than(ordinal) {
+      budget.release(polynomial.held)
+      continue
+    }
+
+    budget.keep_only(polynomial.held, since: 0)
     proof lowering_the_floor(ordinal.form(), (floor else ordinal).form())
     floor = ordinal
   }

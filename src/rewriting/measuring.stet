@@ -84,7 +84,7 @@ fn Measure.polynomial_of(self, expression: Expression, edit budget: Budget) -> P
 
     if visit.tallest > 0 { visit.children.swap(0, visit.tallest) }
     polynomial = @finish(visit.expression, visit.children, edit budget)
-    budget.keep_only(polynomial.words, since: visit.held_before)
+    budget.keep_only(polynomial.held, since: visit.held_before)
     visit = parents.pop() else return polynomial
     visit.children.push(polynomial)
   }

@@ -8,21 +8,40 @@ part of ordinals
 // none, and no power can overflow.
 type Monomial { variables: Ordinal, coefficient: Ordinal }
 
-// The monomials' `variables` rise, and no coefficient is 0. `words` is what a Budget counts it as.
-type Polynomial { monomials: Frozen<List<Monomial>>, words: Size }
+// The monomials' `variables` rise, and no coefficient is 0.
+type Polynomial {
+  monomials: Frozen<List<Monomial>>,
 
-fn Polynomial.new(take monomials: List<Monomial>, edit budget: Budget) -> Polynomial
-    fails TooMuchWork {
+  // How many of a coefficient's top levels this call may have built. A sum builds terms, and a
+  // product builds their exponents too. All below that is shared with the measure's constants.
+  built_levels: Size,
+
+  // What a Budget counts the whole of it as, and the part that was built.
+  words: Size,
+  held: Size,
+}
+
+fn Polynomial.new(
+  take monomials: List<Monomial>,
+  built_levels: Size,
+  edit budget: Budget,
+) -> Polynomial fails TooMuchWork {
   claim if succeeds { identical(result.monomials.value, old monomials) }
 
-  budget.spend(steps_per_visit, words_per_term)
   held = budget.held
+  budget.spend(steps_per_visit, words_per_term)
+  spent = budget.spent
   for monomial in monomials {
-    budget.pay_for(monomial.variables)
-    budget.pay_for(monomial.coefficient)
+    if not monomial.variables.is_zero() { budget.pay_for(monomial.variables, built_levels: 1) }
+    budget.pay_for(monomial.coefficient, built_levels)
   }
 
-  Polynomial { monomials: Frozen.of(monomials), words: budget.held - held }
+  Polynomial {
+    monomials: Frozen.of(monomials),
+    built_levels,
+    words: budget.spent - spent,
+    held: budget.held - held,
+  }
 }
 
 fn Polynomial.of_constant(constant: Ordinal, edit budget: Budget) -> Polynomial fails TooMuchWork {
@@ -30,13 +49,13 @@ fn Polynomial.of_constant(constant: Ordinal, edit budget: Budget) -> Polynomial 
     every point: Point { result.value_at(point) == constant.form() }
   }
 
-  if constant.is_zero() { return Polynomial([], edit budget) }
+  if constant.is_zero() { return Polynomial([], built_levels: 0, edit budget) }
   monomial = Monomial { variables: Ordinal.zero(), coefficient: constant }
   prove every point: Point { monomial.value_at(point) == constant.form() } by {
     monomial.simple_values(point)
   }
 
-  Polynomial([monomial], edit budget)
+  Polynomial([monomial], built_levels: 0, edit budget)
 }
 
 fn Polynomial.of_variable(variable: Size, edit budget: Budget) -> Polynomial fails TooMuchWork {
@@ -50,7 +69,7 @@ fn Polynomial.of_variable(variable: Size, edit budget: Budget) -> Polynomial fai
     monomial.value_of_variable(variable, point)
   }
 
-  Polynomial([monomial], edit budget)
+  Polynomial([monomial], built_levels: 1, edit budget)
 }
 
 fn Polynomial.constant(self) -> Ordinal {
@@ -72,7 +91,9 @@ fn Polynomial.add(self, other: Polynomial, edit budget: Budget) -> Polynomial fa
     is_sum(result.monomials.value, @monomials.value, other.monomials.value)
   }
 
-  Polynomial(add_monomials(@monomials, other.monomials), edit budget)
+  budget.check_room(max(@held, other.held))
+  built_levels = max(1, max(@built_levels, other.built_levels))
+  Polynomial(add_monomials(@monomials, other.monomials), built_levels, edit budget)
 }
 
 fn Polynomial.mul(self, other: Polynomial, edit budget: Budget) -> Polynomial fails TooMuchWork {
@@ -81,6 +102,7 @@ fn Polynomial.mul(self, other: Polynomial, edit budget: Budget) -> Polynomial fa
   }
 
   budget.pay_for_product(@words, other.words)
+  budget.check_room(max(@held, other.held))
   product = if @monomials.size <= other.monomials.size {
     multiply_monomials(@monomials, other.monomials)
   } else {
@@ -88,7 +110,7 @@ fn Polynomial.mul(self, other: Polynomial, edit budget: Budget) -> Polynomial fa
     multiply_monomials(other.monomials, @monomials)
   }
 
-  Polynomial(product, edit budget)
+  Polynomial(product, built_levels: 2, edit budget)
 }
 
 // Returns the first of `needed`'s monomials whose coefficient is smaller here, and that
