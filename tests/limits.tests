@@ -2,7 +2,7 @@
 // as JavaScript and as Wasm, where the test runner's heap is 2 GB.
 
 import ordinals {
-  FailedRule, Ordinal, from_tuple, parse, parse_expression, parse_measure, parse_rules,
+  FailedRule, Ordinal, TooLarge, from_tuple, parse, parse_expression, parse_measure, parse_rules,
 }
 
 // Returns "w^count*coefficient + … + w^1*coefficient".
@@ -33,4 +33,16 @@ test "a rule that makes many long polynomials is checked" {
     number: 1,
     reason: :constants(Ordinal.one(), Ordinal.one()),
   }
+}
+
+test "a short power whose terms are long is refused" {
+  set_time_limit(300s)
+  base = each("w^({falling_powers(5)} + 1) + 1", "w^({falling_powers(100)}) + 1")
+  expect parse(base).pow(parse("999999")) fails TooLarge { max_size: 1_000_000 }
+}
+
+test "the longest power of w + 1 is given" {
+  set_time_limit(300s)
+  expect parse("w + 1").pow(parse("999999")).terms().size == 1_000_000
+  expect parse("w + 1").pow(parse("1000000")) fails TooLarge { max_size: 1_000_000 }
 }

@@ -130,3 +130,10 @@ test "large operands are allowed if their power is small" {
   expect Ordinal.omega().pow(trillion, max_size: 1) == parse("w^1000000000000")
   expect Ordinal.one().pow(trillion, max_size: 0) == Ordinal.one()
 }
+
+test "a short power's long terms don't count against a small max_size" {
+  rest = "w^4 + w^3 + w^2 + w + 1"
+  base = parse("w^(w^5 + {rest}) + 1")
+  expect base.pow(parse("2"), max_size: 3) == parse("w^(w^5*2 + {rest}) + w^(w^5 + {rest}) + 1")
+  expect base.pow(parse("2"), max_size: 2) fails TooLarge { max_size: 2 }
+}
