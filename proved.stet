@@ -162,6 +162,14 @@ pub fn max_size_bounds_a_power(a: Ordinal, b: Ordinal, max_size: Size) -> Bool {
   power.terms().size <= max_terms and (not a.is_finite() or bits <= max_size)
 }
 
+// However long its terms are, no power of an infinite base that's given by default can fill a heap.
+pub fn a_default_power_is_never_huge(a: Ordinal, b: Ordinal) -> Ordinal {
+  require not a.is_finite()
+  claim if succeeds { sizes.length(result.form()) <= 2_000_000 }
+
+  a.pow(b)
+}
+
 // This goes by the bits that the answer really has, and not by an estimate of them.
 pub fn max_size_is_exact_for_a_finite_base(a: Ordinal, b: Ordinal, max_size: Size) {
   require a.is_finite(), Ordinal.one().is_less_than(a), not b.is_zero()

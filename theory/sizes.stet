@@ -17,6 +17,13 @@ pub spec fn leading_bits(a: Form) -> Int {
   if a is :term(_, c, _) { bit_size(c) } else { 0 }
 }
 
+// Counts the terms at every level, and one more for each full 64 bits of a coefficient.
+pub spec fn length(a: Form) -> Int {
+  claim result >= 0
+
+  if a is :term(e, c, rest) { 1 + bit_size(c) / 64 + length(e) + length(rest) } else { 0 }
+}
+
 pub spec fn fits(a: Form, max_size: Int) -> Bool {
   term_count(a) <= max_size and leading_bits(a) <= max_size
 }
