@@ -13,7 +13,7 @@ part src/notation, src/writer, src/grammar
 part src/sums
 part src/products
 part src/division
-part src/powers
+part src/powers, src/drafts
 part src/natural
 part src/measures
 part src/rewriting/expressions
@@ -33,12 +33,12 @@ import ./theory/measures { bag_form, ordinal_tuple_form, tuple_form }
 import ./theory/natural { merged }
 import ./theory/natural_products { is_at_most, multiplied, scaled_by }
 import ./theory/points { Point, origin }
-import ./theory/powers { raised, repeated }
+import ./theory/powers { finite_part, raised, repeated }
 import ./theory/products { times }
 import ./theory/reading {
   NumberReading, Reading, TermReading, meaning, read_exponent, read_number, read_sum, read_term,
 }
-import ./theory/sizes { is_too_large, term_count }
+import ./theory/sizes { is_too_large, length, term_count }
 import ./theory/sums { minus, plus }
 import ./theory/writing { written, written_rest }
 

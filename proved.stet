@@ -17,6 +17,7 @@ import ./theory/reading
 import ./theory/shapes
 import ./theory/sizes { is_too_large }
 import ./theory/sums
+import ./theory/writing { written }
 
 // Equal ordinals look the same, and different ones don't.
 pub fn each_ordinal_has_its_own_text(a: Ordinal, b: Ordinal) -> Bool {
@@ -139,11 +140,29 @@ pub fn division_rebuilds_the_dividend(dividend: Ordinal, divisor: Ordinal) -> Bo
 }
 
 // A power is only refused if it really has more than `max_size` terms, or a first coefficient of
-// more than that many bits.
+// more than that many bits, or else an infinite base and too much length.
 pub fn a_power_that_fits_is_given(a: Ordinal, b: Ordinal, max_size: Size) -> Bool {
-  claim if sizes.fits(powers.raised(a.form(), b.form()), max_size) { result }
+  spec power = powers.raised(a.form(), b.form())
+
+  claim if sizes.fits(power, max_size)
+      and (a.is_finite() or sizes.length(power) <= max(2 * max_size, 1_000_000)) {
+    result
+  }
 
   proof sizes.size_of_power(a.form(), b.form(), max_size)
+  _ = a.pow(b, max_size) catch _ { return false }
+  true
+}
+
+// Length never refuses a power whose written form is under a million bytes.
+pub fn length_refuses_no_short_power(a: Ordinal, b: Ordinal, max_size: Size) -> Bool {
+  spec power = powers.raised(a.form(), b.form())
+
+  claim if written(power).size < 1_000_000 {
+    result == not sizes.is_too_wide(a.form(), b.form(), max_size)
+  }
+
+  proof sizes.length_fits_in_text(power)
   _ = a.pow(b, max_size) catch _ { return false }
   true
 }
@@ -160,6 +179,13 @@ pub fn max_size_bounds_a_power(a: Ordinal, b: Ordinal, max_size: Size) -> Bool {
   bits = power.terms().first()?.coefficient.bit_length() else 0
   max_terms = if a.is_limit() { a.terms().size } else { max_size }
   power.terms().size <= max_terms and (not a.is_finite() or bits <= max_size)
+}
+
+pub fn max_size_bounds_a_length(a: Ordinal, b: Ordinal, max_size: Size) -> Ordinal {
+  require not a.is_finite()
+  claim if succeeds { sizes.length(result.form()) <= max(2 * max_size, 1_000_000) }
+
+  a.pow(b, max_size)
 }
 
 // However long its terms are, no power of an infinite base that's given by default can fill a heap.
@@ -187,7 +213,10 @@ pub fn max_size_is_a_million_by_default(a: Ordinal, b: Ordinal) {
 
 pub fn first_powers(a: Ordinal, max_size: Size) -> Bool {
   claim if succeeds { result }
-  claim if sizes.fits(a.form(), max_size) { succeeds }
+  claim if sizes.fits(a.form(), max_size)
+      and (a.is_finite() or sizes.length(a.form()) <= sizes.max_length(max_size)) {
+    succeeds
+  }
 
   proof powers.first_power(a.form())
   are_equal(a.pow(Ordinal.zero(), max_size), Ordinal.one())

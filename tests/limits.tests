@@ -46,3 +46,16 @@ test "the longest power of w + 1 is given" {
   expect parse("w + 1").pow(parse("999999")).terms().size == 1_000_000
   expect parse("w + 1").pow(parse("1000000")) fails TooLarge { max_size: 1_000_000 }
 }
+
+test "a short power is refused wherever its length comes from" {
+  set_time_limit(300s)
+  wide = falling_powers(3000)
+  (base, exponent) = each(
+    ("w + 1", "w + 999999"),
+    ("w + {"9".repeat(5000)}", "999999"),
+    ("w^({wide}) + {wide}", "2"),
+    ("w^w^({wide})", copy wide),
+  )
+
+  expect parse(base).pow(parse(exponent)) fails TooLarge { max_size: 1_000_000 }
+}

@@ -1,7 +1,7 @@
 import big { Nat }
-import ordinals { Ordinal, TooLarge, parse }
+import ordinals { Ordinal, TooLarge, from_tuple, parse }
 import ./model { plain }
-import ./samples { Sample, small_world }
+import ./samples { LargeSample, Sample, small_world }
 
 test "worked powers" {
   (base, exponent, power) = each(
@@ -136,4 +136,24 @@ test "a short power's long terms don't count against a small max_size" {
   base = parse("w^(w^5 + {rest}) + 1")
   expect base.pow(parse("2"), max_size: 3) == parse("w^(w^5*2 + {rest}) + w^(w^5 + {rest}) + 1")
   expect base.pow(parse("2"), max_size: 2) fails TooLarge { max_size: 2 }
+}
+
+// Each factor adds a length of 1,000 to the 1 of the last term, by its exponent's width, by its
+// depth, or by its digits.
+test "an infinite base's power may be a million long, or twice max_size" {
+  set_time_limit(120s)
+  base = each(
+    Ordinal.omega_to(from_tuple(List.filled(500, 1))),
+    parse("w^".repeat(999) + "2"),
+    Ordinal.omega().mul(Ordinal.from_nat(Nat.from_u64(1).shl(998 * 64 - 1))),
+  ).add(Ordinal.one())
+
+  expect base.pow(parse("999"), max_size: 1000).terms().size == 1000
+  expect base.pow(parse("1000"), max_size: 500_000) fails TooLarge { max_size: 500_000 }
+  expect base.pow(parse("1000"), max_size: 500_001).terms().size == 1001
+}
+
+test "a power is the product of its factors, whatever their size" (a: LargeSample) {
+  base = a.ordinal()
+  expect base.pow(parse("w + 3")) == base.pow(Ordinal.omega()).mul(base).mul(base).mul(base)
 }

@@ -63,14 +63,42 @@ pub proof fn halving(product: Form, a: Form, n: Int) {
   times_is_associative(product, a, repeated(a, n - 1))
 }
 
-// Where the last factor is a limit, only the first exponent of the n others matters.
-pub proof fn repeated_limit(a: Form, e: Form, n: Int) {
-  require is_normal(a), is_limit(a), a is :term(first, _, _) and first == e, n >= 0
-  claim repeated(a, n + 1) == times(omega_to(times(e, finite(n))), a)
+// w^start, times n copies of a.
+pub spec fn repeated_after(start: Form, a: Form, n: Int) -> Form {
+  times(omega_to(start), repeated(a, n))
+}
 
+// What's left of a without its infinite terms.
+pub spec fn finite_part(a: Form) -> Form {
+  if a is :term(e, _, rest) and e != :zero { finite_part(rest) } else { a }
+}
+
+pub proof fn multiple_has_no_finite_part(q: Form) {
+  claim finite_part(times(omega(), q)) == :zero
+
+  if q is :term(_, _, rest) { multiple_has_no_finite_part(rest) }
+}
+
+// One step of raising by taking off the last factor.
+pub proof fn peeling(start: Form, a: Form, n: Int, scale: Int) {
+  spec front = repeated_after(start, a, n)
+
+  require is_normal(start), is_normal(a), n >= 0
+
+  claim is_normal(front)
+  claim times(repeated_after(start, a, n + 1), finite(scale))
+    == times(front, times(a, finite(scale)))
+  claim if a is :term(e, _, _) {
+    front is :term(g, _, _) and g == plus(start, times(e, finite(n)))
+  }
+
+  repeated_is_normal(a, n)
   repeated_adds(a, n, 1)
-  first_exponent_of_repeated(a, e, n)
-  if repeated(a, n) is :term(g, c, rest) { limit_sees_first_exponent(g, c, rest, a) }
+  one_changes_nothing(a)
+  times_is_normal(omega_to(start), repeated(a, n))
+  times_is_associative(omega_to(start), repeated(a, n), a)
+  times_is_associative(front, a, finite(scale))
+  if a is :term(e, _, _) { first_exponent_of_repeated(a, e, n) }
 }
 
 pub proof fn first_exponent_of_repeated(a: Form, e: Form, n: Int) {
@@ -78,13 +106,6 @@ pub proof fn first_exponent_of_repeated(a: Form, e: Form, n: Int) {
   claim repeated(a, n) is :term(g, _, _) and g == times(e, finite(n))
 
   if n > 0 { first_exponent_of_repeated(a, e, n - 1) }
-}
-
-proof fn limit_sees_first_exponent(e: Form, c: Int, rest: Form, limit: Form) {
-  require is_normal(limit), limit == :zero or is_limit(limit)
-  claim times(:term(e, c, rest), limit) == times(omega_to(e), limit)
-
-  if limit is :term(_, _, limit_rest) { limit_sees_first_exponent(e, c, rest, limit_rest) }
 }
 
 pub proof fn exponents_add(a: Form, b: Form, c: Form) {

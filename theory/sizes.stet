@@ -5,6 +5,8 @@ import ./forms { Form, finite, is_less, is_limit, is_normal, omega_to, one }
 import ./natural { coefficient_of }
 import ./powers { raised, repeated, repeated_is_normal, units }
 import ./products { times }
+import ./sums { plus }
+import ./writing { written }
 
 pub spec fn term_count(a: Form) -> Int {
   claim result >= 0
@@ -24,6 +26,8 @@ pub spec fn length(a: Form) -> Int {
   if a is :term(e, c, rest) { 1 + bit_size(c) / 64 + length(e) + length(rest) } else { 0 }
 }
 
+pub spec fn max_length(max_size: Int) -> Int { max(2 * max_size, 1_000_000) }
+
 pub spec fn fits(a: Form, max_size: Int) -> Bool {
   term_count(a) <= max_size and leading_bits(a) <= max_size
 }
@@ -36,6 +40,15 @@ pub spec fn growth(a: Form) -> Int {
 
 // The rule by which `pow` refuses a^b.
 pub spec fn is_too_large(a: Form, b: Form, max_size: Int) -> Bool {
+  is_too_wide(a, b, max_size) or is_too_long(a, b, max_size)
+}
+
+pub spec fn is_too_long(a: Form, b: Form, max_size: Int) -> Bool {
+  a is :term(e, _, _) and e != :zero and length(raised(a, b)) > max_length(max_size)
+}
+
+// Whether a^b has too many terms, or too many bits if a is finite.
+pub spec fn is_too_wide(a: Form, b: Form, max_size: Int) -> Bool {
   if not is_less(one(), a) or b == :zero { return false }
   n = coefficient_of(b, :zero)
   if a is :term(:zero, c, _) { bit_size(power(c, n)) > max_size } else { n * growth(a) >= max_size }
@@ -58,20 +71,20 @@ pub proof fn least_size_of_power(a: Form, b: Form, max_size: Int) {
   }
 }
 
-// The rule refuses no power that fits, and lets none through that's too large.
+// No power that fits is too wide, and any other is.
 pub proof fn size_of_power(a: Form, b: Form, max_size: Int) {
   require is_normal(a), is_normal(b)
-  claim if is_too_large(a, b, max_size) { not fits(raised(a, b), max_size) }
-  claim if max_size > 0 and not is_too_large(a, b, max_size) {
+  claim if is_too_wide(a, b, max_size) { not fits(raised(a, b), max_size) }
+  claim if max_size > 0 and not is_too_wide(a, b, max_size) {
     term_count(raised(a, b)) <= if is_limit(a) { term_count(a) } else { max_size }
   }
 
-  claim if max_size > 0 and not is_too_large(a, b, max_size) and a is :zero | :term(:zero, _, _) {
+  claim if max_size > 0 and not is_too_wide(a, b, max_size) and a is :zero | :term(:zero, _, _) {
     leading_bits(raised(a, b)) <= max_size
   }
 
   claim if a is :term(:zero, _, _) and is_less(one(), a) and b != :zero {
-    is_too_large(a, b, max_size) == (leading_bits(raised(a, b)) > max_size)
+    is_too_wide(a, b, max_size) == (leading_bits(raised(a, b)) > max_size)
   }
 
   if is_less(one(), a) and b != :zero {
@@ -86,6 +99,54 @@ pub proof fn size_of_power(a: Form, b: Form, max_size: Int) {
       terms_of_repeated(a, n)
     }
   }
+}
+
+// Why `pow` can refuse a power if just the start of its first exponent is too long.
+pub proof fn start_is_shorter(a: Form, q: Form, n: Int) {
+  spec start = times(powers.limit_exponent(a), q)
+
+  require is_normal(a), is_normal(q), n >= 0, a is :term(first, _, _) and first != :zero
+
+  claim length(start) <= length(powers.repeated_after(start, a, n))
+
+  if a is :term(e, _, _) {
+    limit = times(forms.omega(), q)
+    products.times_is_associative(e, forms.omega(), q)
+    products.times_is_normal(forms.omega(), q)
+    products.times_is_normal(e, limit)
+    products.times_distributes(e, limit, finite(n))
+    powers.multiple_has_no_finite_part(q)
+    powers.peeling(start, a, n, 1)
+    units_only_lengthen(e, limit, n)
+  }
+}
+
+proof fn units_only_lengthen(e: Form, limit: Form, n: Int) {
+  require powers.finite_part(limit) == :zero
+  claim length(times(e, limit)) <= length(times(e, plus(limit, finite(n))))
+
+  if limit is :term(_, _, rest) { units_only_lengthen(e, rest, n) }
+}
+
+// Only a lone w has more length than it has bytes, and a plus sign makes up for that.
+pub proof fn length_fits_in_text(a: Form) {
+  claim length(a) <= written(a).size + 1
+
+  if a is :term(e, c, rest) {
+    length_fits_in_text(e)
+    length_fits_in_text(rest)
+    bits_fit_in_digits(max(c, 0))
+  }
+}
+
+proof fn bits_fit_in_digits(n: Int) {
+  require n >= 0
+  claim bit_size(n) <= 4 * decimal(n).size
+  decreases n
+
+  if n >= 10 { bits_fit_in_digits(n / 10) }
+  big.bit_size_is_monotonic(n / 16, n / 10)
+  prove bit_size(n) <= 4 + bit_size(n / 16) by { unfold bit_size(n) 4 }
 }
 
 proof fn terms_of_product(a: Form, b: Form) {
