@@ -51,6 +51,12 @@ fn try_deep() {
   timed("deep power", () => Ordinal.from_int(2).pow(tower) == Ordinal.omega_to(tower))
 }
 
+fn try_deep_tree() {
+  var chain = Tree {}
+  for _ in 0..1_000_000 { chain = Tree { children: [chain] } }
+  timed("deep tree", () => "{from_tree(chain)}".size == 3_999_991)
+}
+
 fn try_long() {
   long = parse("1" + "0".repeat(width))
   timed("long power", () => Ordinal.from_int(10).pow(Ordinal.from_int(width)) == long)
@@ -76,6 +82,7 @@ fn try_default_max_size() {
 fn main() {
   try_wide()
   try_deep()
+  try_deep_tree()
   try_long()
   try_default_max_size()
 }

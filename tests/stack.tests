@@ -3,8 +3,8 @@
 
 import json
 import ordinals {
-  Expression, InfinitePart, Ordinal, ParseError, from_ordinal_tuple, parse, parse_expression,
-  parse_measure, parse_rules,
+  Expression, InfinitePart, Ordinal, ParseError, Tree, check_descent, from_ordinal_tuple, from_tree,
+  parse, parse_expression, parse_measure, parse_rules,
 }
 
 const depth = 100_000
@@ -97,4 +97,26 @@ test "a deep rule is read and checked" {
   set_time_limit(120s)
   rules = parse_rules("{"try(".repeat(depth)}?x{")".repeat(depth)} -> ?x")
   expect parse_measure("done = 0\ntry(x) = x + 1").check_rules(rules) succeeds
+}
+
+fn chain(nodes: Size) -> Tree {
+  var tree = Tree {}
+  for _ in 0..nodes { tree = Tree { children: [tree] } }
+  tree
+}
+
+test "a deep tree is measured" {
+  set_time_limit(120s)
+  (nodes, bytes) = each((4, 7), (10_000, 39_991), (depth, 399_991))
+  var tower = Ordinal.zero()
+  for _ in 0..nodes { tower = Ordinal.omega_to(tower) }
+  expect from_tree(chain(nodes)) == tower and "{tower}".size == bytes
+}
+
+test "a tree with two deep branches falls when one gets shorter" {
+  set_time_limit(120s)
+  before = from_tree(Tree { children: [chain(depth), chain(depth)] })
+  after = from_tree(Tree { children: [chain(depth), chain(depth - 1)] })
+  expect before == Ordinal.omega_to(from_tree(chain(depth))).mul(Ordinal.from_int(2))
+  expect check_descent([before, after]) succeeds
 }

@@ -7,6 +7,7 @@ test "small trees have their usual ordinals" {
   leaf = Tree {}
   expect from_tree(leaf).is_zero()
   expect from_tree(node([leaf, leaf])) == parse("2")
+  expect from_tree(node([node([node([node([leaf])])])])) == parse("w^(w^w)")
   expect from_tree(node([leaf, node([leaf, leaf]), node([node([leaf])])])) == parse("w^w + w^2 + 1")
 }
 
