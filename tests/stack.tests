@@ -3,8 +3,8 @@
 
 import json
 import ordinals {
-  Expression, InfinitePart, Ordinal, ParseError, Tree, check_descent, from_ordinal_tuple, from_tree,
-  parse, parse_expression, parse_measure, parse_rules,
+  Expression, InfinitePart, Ordinal, ParseError, Tree, check_descent, from_bag, from_ordinal_tuple,
+  from_tree, parse, parse_expression, parse_measure, parse_rules,
 }
 
 const depth = 100_000
@@ -119,4 +119,28 @@ test "a tree with two deep branches falls when one gets shorter" {
   after = from_tree(Tree { children: [chain(depth), chain(depth - 1)] })
   expect before == Ordinal.omega_to(from_tree(chain(depth))).mul(Ordinal.from_int(2))
   expect check_descent([before, after]) succeeds
+}
+
+// Where the rest of a deep tree stands among a node's children.
+type Branching = alone | first | between | last
+
+test "no tree is too deep, whichever children lead down it" {
+  set_time_limit(120s)
+  pattern = each([Branching.first], [:between], [:last], copy Branching.all[..])
+  var tree = Tree {}, ordinal = Ordinal.zero()
+  for level in 0..depth {
+    (siblings, at) = match pattern[level % pattern.size] {
+      :alone => (0, 0)
+      :first => (1, 0)
+      :between => (2, 1)
+      :last => (1, 1)
+    }
+
+    var children = List.filled(siblings, chain(1))
+    children.insert(at, tree)
+    tree = Tree { children }
+    ordinal = from_bag(List.filled(siblings, Ordinal.one()) + [ordinal])
+  }
+
+  expect from_tree(tree) == ordinal
 }
