@@ -11,9 +11,38 @@ pub data Tree { children: List<Tree> = [] }
 pub fn from_tree(tree: Tree) -> Ordinal {
   claim result.form() == tree_form(tree)
 
-  var measured = List<Ordinal>()
-  for child in tree.children { measured.push(from_tree(child)) }
-  from_bag(measured)
+  // This doesn't recurse, so that no tree is too deep for the stack.
+  var branch = Branch { children: tree.children }, parents = List<Branch>()
+  loop {
+    invariant branch.is_right_so_far() and leads_to(tree.children, parents, branch.children)
+
+    if branch.children.get(branch.measured.size) is some(child) {
+      parents.push(replace(edit branch, Branch { children: child.children }))
+      continue
+    }
+
+    ordinal = from_bag(branch.measured)
+    prove forms_of(branch.measured) == branch.children.map(child => tree_form(child))
+    branch = parents.pop() else return ordinal
+    branch.measured.push(ordinal)
+  }
+}
+
+// A node's children, and the ordinals of the first few.
+type Branch { children: [Tree], measured: List<Ordinal> = [] }
+
+spec fn Branch.is_right_so_far(self) -> Bool {
+  @measured.size <= @children.size
+    and every at, ordinal in @measured { ordinal.form() == tree_form(@children[at]) }
+}
+
+// Whether each of the parents is waiting for the next one's node, and the last for `current`'s.
+spec fn leads_to(root: [Tree], parents: [Branch], current: [Tree]) -> Bool {
+  parent = parents.last() else return identical(current, root)
+  parent.is_right_so_far()
+    and parent.measured.size < parent.children.size
+    and identical(parent.children[parent.measured.size].children[..], current)
+    and leads_to(root, parents[..parents.size - 1], parent.children)
 }
 
 pub spec fn tree_form(tree: Tree) -> Form { bag_form(tree.children.map(child => tree_form(child))) }

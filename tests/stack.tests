@@ -115,9 +115,10 @@ test "a deep tree is measured" {
 
 test "a tree with two deep branches falls when one gets shorter" {
   set_time_limit(120s)
-  before = from_tree(Tree { children: [chain(depth), chain(depth)] })
-  after = from_tree(Tree { children: [chain(depth), chain(depth - 1)] })
-  expect before == Ordinal.omega_to(from_tree(chain(depth))).mul(Ordinal.from_int(2))
+  branch = chain(depth)
+  before = from_tree(Tree { children: [branch, branch] })
+  after = from_tree(Tree { children: [branch, chain(depth - 1)] })
+  expect before == Ordinal.omega_to(from_tree(branch)).mul(Ordinal.from_int(2))
   expect check_descent([before, after]) succeeds
 }
 
