@@ -1,0 +1,33 @@
+// An ordinal is stored differently from about 100 levels down. That mustn't make anything slow.
+
+import ordinals { Ordinal, from_bag, from_tuple, parse }
+
+data WrongAnswer { job: Text, levels: Size }
+data SlowWhenDeep { job: Text, levels: Size }
+
+// Gives `is_right` towers on both sides of that depth, each with a sum of it and 100,000 other
+// terms. The margin is wide enough for a busy machine.
+fn try_depths(job: Str, is_right: fn(Ordinal, Ordinal) -> Bool) {
+  var shallow: Duration? = none
+  for levels in [98, 99, 100] {
+    tower = parse("w^".repeat(levels) + "2")
+    wide = tower.add(from_tuple(List.filled(100_000, 1)))
+    start = Clock.monotonic()
+    if not is_right(tower, wide) { fail WrongAnswer { job, levels } }
+    time = Clock.monotonic() - start
+    Console.print("{job}, {levels} levels: {time.ms()} ms")
+    if time > (shallow else time) * 10 + 2s { fail SlowWhenDeep { job, levels } }
+    shallow = shallow else time
+  }
+}
+
+fn main() {
+  try_depths("product and division", (tower, wide) => {
+    a = Ordinal.omega_to(wide)
+    b = from_bag(List.filled_by(20_000, n => Ordinal.omega_to(tower).add(Ordinal.from_int(n))))
+    a.mul(b) == b
+      and b.div_rem(a) is some(found)
+      and found.quotient == b
+      and found.remainder.is_zero()
+  })
+}
