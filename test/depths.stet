@@ -21,7 +21,31 @@ fn try_depths(job: Str, is_right: fn(Ordinal, Ordinal) -> Bool) {
   }
 }
 
+// Each call that needs only a few of a wide operand's terms.
+type Glance = add | subtract | multiply | divide | raise | compare | classify | nest
+
+fn Glance.is_right(self, tower: Ordinal, wide: Ordinal) -> Bool {
+  omega = Ordinal.omega()
+  higher = Ordinal.omega_to(tower)
+  match self {
+    :add => wide.add(higher) == higher
+    :subtract => higher.checked_sub(wide) == higher
+    :multiply => wide.mul(omega) == tower.mul(omega)
+    :divide => higher.div_rem(wide)?.quotient == higher
+    :raise => (wide.pow(omega) == tower.pow(omega)) catch _ { false }
+    :compare => tower.is_less_than(wide) and wide.is_less_than(higher)
+    :classify => not wide.is_limit() and wide.to_nat() is none
+    :nest => Ordinal.omega_to(wide).is_limit()
+  }
+}
+
 fn main() {
+  for glance in Glance.all {
+    try_depths(glance.name, (tower, wide) => {
+      List.filled_by(3000, _ => glance.is_right(tower, wide)).all(is_right => is_right)
+    })
+  }
+
   try_depths("product and division", (tower, wide) => {
     a = Ordinal.omega_to(wide)
     b = from_bag(List.filled_by(20_000, n => Ordinal.omega_to(tower).add(Ordinal.from_int(n))))
