@@ -141,7 +141,7 @@ pub fn Ordinal.is_limit(self) -> Bool {
   claim result == forms.is_limit(@form())
 
   proof last_term_decides_limit(@terms())
-  @terms().last() is some(last) and not last.exponent.is_zero()
+  not @is_zero() and not @exponent(@outline().size - 1).is_zero()
 }
 
 // Returns the ordinal as a number, or none if it's infinite.

@@ -31,7 +31,7 @@ fn Ordinal.quotient(self, divisor: Ordinal) -> Ordinal {
   require not divisor.is_zero()
   claim result.form() == quotient_of(@form(), divisor.form())
 
-  lead = divisor.terms()[0]
+  lead = divisor.exponent(0)
   proof divisor.split_at(0)
   proof division.quotient_is_normal(@form(), divisor.form())
   var terms = List<Term>()
@@ -40,8 +40,8 @@ fn Ordinal.quotient(self, divisor: Ordinal) -> Ordinal {
       == followed_by(terms, quotient_of(@tail(at), divisor.form()))
 
     proof @split_at(at)
-    exponent = term.exponent.checked_sub(lead.exponent) else return joined(terms, Ordinal.zero(), 0)
-    proof sums.plus_undoes_minus(term.exponent.form(), lead.exponent.form())
+    exponent = term.exponent.checked_sub(lead) else return joined(terms, Ordinal.zero(), 0)
+    proof sums.plus_undoes_minus(term.exponent.form(), lead.form())
     if exponent.is_zero() {
       last = @finite_quotient(at, divisor)
       proof last.split_at(0)
@@ -59,12 +59,13 @@ fn Ordinal.quotient(self, divisor: Ordinal) -> Ordinal {
 
 // Returns how often the divisor fits in the terms from `at` on, which begin with its exponent.
 fn Ordinal.finite_quotient(self, at: Size, divisor: Ordinal) -> Ordinal {
-  require at < @terms().size, not divisor.is_zero()
-  proved require @terms()[at].exponent.form() == divisor.terms()[0].exponent.form()
+  require at < @outline().size, not divisor.is_zero()
+  proved require @exponent(at).form() == divisor.exponent(0).form()
   claim result.form() == quotient_of(@tail(at), divisor.form())
 
   proof @split_at(at)
-  copies = @terms()[at].coefficient.div_rem(divisor.terms()[0].coefficient) else never
+  proof divisor.split_at(0)
+  copies = @outline()[at].coefficient.div_rem(divisor.outline()[0].coefficient) else never
 
   // If the first terms divide exactly, the last copy only fits if its smaller terms do.
   if copies.remainder.is_zero() and joined([], self, at + 1).is_less_than(joined([], divisor, 1)) {

@@ -64,7 +64,7 @@ fn Ordinal.growth_per_factor(self) -> Size {
 
   proof @counting_terms()
   if @is_finite() { return @terms()[0].coefficient.bit_length() - 1 }
-  if @is_limit() { 0 } else { @terms().size - 1 }
+  if @is_limit() { 0 } else { @outline().size - 1 }
 }
 
 // This ordinal to the power w*quotient is a power of w. Returns its exponent.
@@ -110,7 +110,6 @@ fn Ordinal.repeat_after(self, start: Ordinal, count: Nat, max_size: Size) -> Ord
 
   lead = @exponent(0)
   units = @finite_term()
-  scaled = @mul(Ordinal.from_nat(copy units))
   var draft = Draft(max_size), left = count, last = self
   spec var scale = 1
   proof @split_at(0)
@@ -129,7 +128,7 @@ fn Ordinal.repeat_after(self, start: Ordinal, count: Nat, max_size: Size) -> Ord
     spec front = powers.repeated_after(start.form(), @form(), others.value())
     proof powers.peeling(start.form(), @form(), others.value(), scale)
     draft.push_product(proof_only(front), start.add(lead.mul(Ordinal.from_nat(copy others))), last)
-    last = scaled
+    if left.compare(count) == 0 { last = @mul(Ordinal.from_nat(copy units)) }
     left = others
     spec scale = units.value()
   }
@@ -156,7 +155,7 @@ fn Ordinal.finite_term(self) -> Nat {
   claim forms.finite(result.value()) == finite_part(@form())
 
   proof last_term_is_the_finite_part(@terms())
-  if @terms().last() is some(last) and last.exponent.is_zero() {
+  if @outline().last() is some(last) and @exponent(@outline().size - 1).is_zero() {
     last.coefficient
   } else {
     Nat.zero()

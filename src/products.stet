@@ -6,7 +6,8 @@ part of ordinals
 pub fn Ordinal.mul(self, other: Ordinal) -> Ordinal {
   claim result.form() == times(@form(), other.form())
 
-  lead = @terms().first() else return Ordinal.zero()
+  if @is_zero() { return self }
+  lead = @exponent(0)
   proof @split_at(0)
   proof products.times_is_normal(@form(), other.form())
   var terms = List<Term>()
@@ -15,13 +16,13 @@ pub fn Ordinal.mul(self, other: Ordinal) -> Ordinal {
 
     proof other.split_at(at)
     if term.exponent.is_zero() {
-      scaled = Term { exponent: lead.exponent, coefficient: lead.coefficient.mul(term.coefficient) }
+      scaled = Term { exponent: lead, coefficient: @outline()[0].coefficient.mul(term.coefficient) }
       proof pushing(terms, scaled, @tail(1))
       terms.push(scaled)
       return joined(terms, self, 1)
     }
 
-    raised = Term { exponent: lead.exponent.add(term.exponent), coefficient: term.coefficient }
+    raised = Term { exponent: lead.add(term.exponent), coefficient: term.coefficient }
     proof pushing(terms, raised, times(@form(), other.tail(at + 1)))
     terms.push(raised)
   }

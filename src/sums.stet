@@ -6,25 +6,28 @@ part of ordinals
 pub fn Ordinal.add(self, other: Ordinal) -> Ordinal {
   claim result.form() == plus(@form(), other.form())
 
-  lead = other.terms().first() else return self
+  if other.is_zero() { return self }
+  lead = other.exponent(0)
   proof other.split_at(0)
   proof sums.plus_is_normal(@form(), other.form())
   var terms = List<Term>()
-  for at, term in @terms() {
+  for at, term in @outline() {
     invariant plus(@form(), other.form()) == followed_by(terms, plus(@tail(at), other.form()))
 
     proof @split_at(at)
-    order = term.exponent.compare(lead.exponent)
+    exponent = @exponent(at)
+    order = exponent.compare(lead)
     if order < 0 { return joined(terms, other, 0) }
     if order == 0 {
-      merged = Term { exponent: term.exponent, coefficient: term.coefficient.add(lead.coefficient) }
+      merged = Term { exponent, coefficient: term.coefficient.add(other.outline()[0].coefficient) }
       proof pushing(terms, merged, other.tail(1))
       terms.push(merged)
       return joined(terms, other, 1)
     }
 
-    proof pushing(terms, term, plus(@tail(at + 1), other.form()))
-    terms.push(term)
+    kept = Term { exponent, coefficient: term.coefficient }
+    proof pushing(terms, kept, plus(@tail(at + 1), other.form()))
+    terms.push(kept)
   }
 
   joined(terms, other, 0)
@@ -38,20 +41,19 @@ pub fn Ordinal.checked_sub(self, start: Ordinal) -> Ordinal? {
 
   if @is_less_than(start) { return none }
   proof sums.plus_undoes_minus(@form(), start.form())
-  taken = start.terms()
-  for at, term in @terms() {
+  taken = start.outline()
+  for at, term in @outline() {
     invariant at <= taken.size and not is_less(@tail(at), start.tail(at))
     invariant minus(@form(), start.form()) == minus(@tail(at), start.tail(at))
 
     proof @split_at(at)
     proof start.split_at(at)
-    if at == taken.size or term.exponent.compare(taken[at].exponent) != 0 {
-      return joined([], self, at)
-    }
+    exponent = @exponent(at)
+    if at == taken.size or exponent.compare(start.exponent(at)) != 0 { return joined([], self, at) }
 
     coefficient = term.coefficient.checked_sub(taken[at].coefficient) else never
     if not coefficient.is_zero() {
-      return joined([Term { exponent: term.exponent, coefficient }], self, at + 1)
+      return joined([Term { exponent, coefficient }], self, at + 1)
     }
   }
 

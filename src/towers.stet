@@ -71,7 +71,8 @@ fn find_gap(terms: [Term]) -> (Size, Size?) {
 }
 
 // The terms as they're stored, which cost nothing to get. The coefficients are right, but one
-// exponent may be missing, so ask `exponent` for those.
+// exponent may be missing, so ask `exponent` for those. Use these two unless you need every term,
+// since `terms` copies them all if there's a tower.
 fn Ordinal.outline(self) -> [Term] {
   if @tower is some(tower) { tower.first.level.terms } else { @sum.value }
 }
