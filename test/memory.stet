@@ -2,7 +2,7 @@
 // rule is sound, so it has to pass or be refused as too much work.
 //
 // The argument is the heap in megabytes. The limit is in proportion, so that 2048 gets the default.
-// test/targets.sh runs this under node with a small heap.
+// test/targets.sh runs this under node with a small heap, and slow/defaults.sh with a full one.
 
 import ordinals { TooMuchWork, default_max_work, parse_measure, parse_rules }
 
