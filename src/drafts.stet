@@ -64,12 +64,10 @@ fn Term.room_after(self, room: Natural) -> Natural? {
     decreases left + pending.size
 
     sum = pending.pop() else return left
-    spec before = left + pending.size
     proof sum.split_at(0)
     for at, term in sum.outline() {
       invariant left - pending.sum(other => length(other.form())) - length(sum.tail(at))
         == room - needed
-      invariant left >= 0 and left + pending.size <= before
 
       proof sum.split_at(at)
       left -= 1 + term.coefficient.bit_length() / 64

@@ -96,6 +96,8 @@ pub proof fn peeling(start: Form, a: Form, n: Int, scale: Int) {
   repeated_adds(a, n, 1)
   one_changes_nothing(a)
   times_is_normal(omega_to(start), repeated(a, n))
+
+  // Regroup twice, to move the last factor over to the scale.
   times_is_associative(omega_to(start), repeated(a, n), a)
   times_is_associative(front, a, finite(scale))
   if a is :term(e, _, _) { first_exponent_of_repeated(a, e, n) }

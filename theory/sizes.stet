@@ -113,7 +113,6 @@ pub proof fn start_is_shorter(a: Form, q: Form, n: Int) {
     limit = times(forms.omega(), q)
     products.times_is_associative(e, forms.omega(), q)
     products.times_is_normal(forms.omega(), q)
-    products.times_is_normal(e, limit)
     products.times_distributes(e, limit, finite(n))
     powers.multiple_has_no_finite_part(q)
     powers.peeling(start, a, n, 1)
@@ -146,7 +145,6 @@ proof fn bits_fit_in_digits(n: Int) {
 
   if n >= 10 { bits_fit_in_digits(n / 10) }
   big.bit_size_is_monotonic(n / 16, n / 10)
-  prove bit_size(n) <= 4 + bit_size(n / 16) by { unfold bit_size(n) 4 }
 }
 
 proof fn terms_of_product(a: Form, b: Form) {
