@@ -15,6 +15,8 @@
 12. If rules pass the check, then using any of them once, anywhere in any expression that the measure fits, lowers that expression's ordinal.
 13. No text of an expression, a measure or rules causes a panic, on any target.
 14. A tuple of whole numbers, none of them negative, gets the same ordinal whether its parts are given as numbers or as ordinals.
+15. With the default limits, no short measure, rule, expression or power ends the process on any target, given a 2 GB heap. It's answered exactly, or refused in a way that the caller can catch.
+16. No tree is too deep to measure, on any target.
 
 ## Other rules
 - Division is left division: the divisor times the quotient, in that order, plus the remainder.
@@ -28,7 +30,8 @@
 - The written form is ASCII. It leaves out `^1` and `*1`, and puts an exponent in parentheses unless it's a number or `w`.
 - `parse` also accepts `ω`, `·`, ASCII spaces, tabs and line breaks between its parts, leading zeros, `^0`, `^1`, `*1`, terms that are 0, and `w^w^2` for `w^(w^2)`.
 - 0^0 is 1.
-- `max_size` only counts what a power's finite part multiplies out: terms for an infinite base that isn't a limit, and the coefficient's bits for a finite one. It doesn't count memory. A power that's 0 or 1 is never refused, and a `max_size` of 0 refuses all others.
+- Apart from length, `max_size` only counts what a power's finite part multiplies out: terms for an infinite base that isn't a limit, and the coefficient's bits for a finite one. A power that's 0 or 1 is never refused, and a `max_size` of 0 refuses all others.
+- The limit on length is exact, and covers every power of an infinite base, even a limit's or a first power. It fails with the same `TooLarge`, which names `max_size`.
 - A shorter tuple is measured as if it had zeros in front, unless its first part is infinite. Then it only compares with tuples of its own length, since (w) and (1, 0) are both w.
 - A tuple's later parts have to be finite, even if only zeros come before them. The first that isn't is named, by its index from 0.
 - A run with fewer than two ordinals passes the descent check, and a run needn't end at 0.
@@ -43,3 +46,4 @@
 - The label that a measure doesn't fit is the first in reading order. It's looked for before any arithmetic on that expression or rule.
 - Each rule has its own variables. A failing product lists them in the order in which the rule first uses them.
 - `max_work` covers a whole call, and not each rule. A check stops at the first rule that fails or is too large.
+- The memory that `max_work` counts is what the call has built and still needs. The measure's own constants are free.

@@ -106,15 +106,27 @@ fn main() {
 - Blank lines are skipped. Malformed text fails with a `ParseError`, which has its line and column. So does a label that's defined twice, a child's name that's repeated, or a name that isn't a child's.
 
 ## Sizes
-- `ordinal_of` and `check_rules` fail with `TooMuchWork` if the answer is too large to work out in `max_work` steps, as repeated squaring soon is. So does `parse_measure`, in finding the floor. **The default is 2,000,000,000** for each call, so pass more if you want more. A step is about one operation on 64 bits, and the memory that's in use counts too. The slowest refusal that we found takes under two seconds in a native build, and JavaScript and Wasm are some ten times slower.
-- Expressions, rules and formulas have no limit on depth, on any target. The default `max_work` measures a list of 100,000 items, even if each adds a digit to the answer, but not if each adds a term.
+- `ordinal_of` and `check_rules` fail with `TooMuchWork` if the answer is too large to work out in `max_work` steps, as repeated squaring soon is. So does `parse_measure`, in finding the floor. **The default is 2,000,000,000** for each call, so pass more if you want more. A step is about one operation on 64 bits, and the memory that's in use counts too.
+- Trees, expressions, rules and formulas have no limit on depth, on any target.
+- Each `+` and `*` costs at least the size of its result, so how long a list can be depends on its formula, but not on which way it's nested. With 100,000 items, the default `max_work` is enough for `x + y` on items of 40 terms whose sum stays at 40, and for `x + 10*y + 1`, which adds a digit each time. It isn't enough if that's spelled as a sum of ten `y`, or if each item adds a term.
 - An expression that you build from shared parts costs as much to measure or print as one that isn't. Printing and `natural_product` have no limit.
-- `pow` fails with `TooLarge` if a finite base's power needs more than `max_size` bits in its coefficient, or an infinite base's multiplies out to more than that many terms. The default is 1,000,000, so pass more if you want more. A refusal costs at most a few times what a power at the limit does. Limit the length of outside operands, since `max_size` counts terms and bits, and not memory. Each term can be as long as the operands.
+- `pow` fails with `TooLarge` if a finite base's power needs more than `max_size` bits in its coefficient, or an infinite base's multiplies out to more than that many terms. The default is 1,000,000, so pass more if you want more. A refusal costs at most a few times what a power at the limit does.
+- An infinite base's power also fails with `TooLarge` if its *length* is over **twice `max_size`, or a million if that's more.** Length counts the terms at every level, and one more for each full 64 bits of a coefficient. So `w^2 + 1` has a length of 3, for its two terms and its exponent's one. That never refuses a power whose written form is under a million bytes.
 - `parse` refuses exponents that are nested over 100,000 deep, unless you pass another `max_depth`. Reading JSON always has that limit, though writing it doesn't, so save a deeper ordinal as bytes. Limit the length of outside text yourself.
 - The limit is 100,000 in native, JavaScript and Wasm builds alike. On each, whatever it allows can be compared, printed and used as a key.
 - Reading bytes has no limit on depth, so forged bytes can hold an ordinal that overflows the stack in any code of yours that recurses through its `terms()`. Take ordinals from strangers as text or JSON.
-- `from_tree` recurses. A native program has stack for 100,000 levels, and panics somewhere above that. JavaScript and Wasm have far less, so there call `from_bag` in a loop for a deep tree, and walk an outside ordinal's exponents in a loop too.
+- JavaScript and Wasm have little stack, so there walk an outside ordinal's exponents in a loop.
 - A comparison can take as long as writing the ordinal out, even where its parts share memory. So a tree of your own that shares subtrees costs as much as one that doesn't.
+
+Each limit is the same on every target. Under the defaults, this is the most that we found one call of `parse_measure`, `ordinal_of`, `check_rules` or `pow` to need, by slow/defaults.sh. A refusal can take as long as an answer, so pass a lower limit if you can't wait.
+
+| Target | Time | The process's memory |
+|-|-|-|
+| Native | 14 seconds | 0.3 GB |
+| Wasm, under node | 25 seconds | 0.7 GB |
+| JavaScript, under node | 3 minutes | 1.6 GB |
+
+**Node needs a heap of 2 GB,** as `--max-old-space-size=2048` gives it, and more if your own data is large. Reading a text takes memory in proportion to its length, which no limit counts, so limit the length of outside text yourself.
 
 ## What's proved
 These hold for every call that returns, so they don't rule out running out of stack or memory. They assume the claims of Stet's own libraries. The laws are in proved.stet, and the mathematics behind them is in theory/.
@@ -128,9 +140,10 @@ These hold for every call that returns, so they don't rule out running out of st
 **Arithmetic**
 - Sums, products and powers meet their textbook definitions: at 0, at `b + 1`, and at a limit, where the answer is the least bound of those on the way there.
 - Sums and products are associative, and `a*(b + c)` is `a*b + a*c`. If `b < c`, then `a + b < a + c`, and `a*b < a*c` unless `a` is 0. Adding undoes subtracting.
-- `pow` only refuses a power that really has more than `max_size` terms, or a first coefficient of more than that many bits.
+- `pow` only refuses a power that really has more than `max_size` terms, or a first coefficient of more than that many bits, or else an infinite base and too much length. Length refuses no power whose written form is under a million bytes.
 - A finite base's power, unless it's 0 or 1, is refused exactly when its coefficient has more than `max_size` bits.
-- With a positive `max_size`, any power that `pow` gives has at most that many terms. The exception is a limit base, such as `w^2 + w`, whose powers have no more terms than it does. For an infinite base, nothing bounds how long each term is.
+- With a positive `max_size`, any power that `pow` gives has at most that many terms. The exception is a limit base, such as `w^2 + w`, whose powers have no more terms than it does.
+- Any power of an infinite base that `pow` gives is within the limit on length, which is 2,000,000 by default.
 - Where `pow` gives an answer, `a^0` is 1, `a^1` is `a`, and `a^(b + c)` is `a^b * a^c`. If `a` is above 1, then `a^b` and `a^c` compare just as `b` and `c` do.
 - Any ordinal can be divided by any but 0. The divisor times the quotient plus the remainder is the dividend, and the remainder is less than the divisor.
 - The natural sum ignores order and grouping, and falls when either part does.
@@ -157,8 +170,9 @@ These proofs begin once a measure, rules and expressions have been read, so read
 ## What's only tested
 - That expressions, measures and rules are read and printed as described, and that the floor is some label's ordinal.
 - That the check passes every rule that it should, and gives the right reason for the others, against a plain model. That a measure is only refused when it should be, and that `Misfit` names the right label.
-- That expressions, rules and formulas 100,000 deep work natively and as JavaScript and Wasm.
-- That `max_work` stops what's too large, in a native build. In JavaScript, a short text can exhaust the heap before the default stops it (see REVIEWS.md).
+- That trees, expressions, rules and formulas 100,000 deep work natively and as JavaScript and Wasm, and a tree a million deep natively.
+- That `max_work` and `max_size` stop what's too large before it fills node's heap, and that the default `max_work` measures the lists above.
+- That an ordinal's depth doesn't make arithmetic on a wide one much slower.
 - The whole trip through JSON or bytes. The proofs stop at the text that those formats are given and hand back.
 - That the written form is the usual notation, and that other spellings, such as `ω^2·3`, mean what they should. The proofs only hold the code to the rules in theory/.
 - That equal ordinals are the same key in a Map or a Set.

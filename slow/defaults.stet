@@ -15,6 +15,7 @@ type Job =
   | wide_power
   | long_power
   | deep_power
+  | wide_exponent_power
 
 data UnknownJob { name: Text }
 
@@ -46,6 +47,10 @@ fn Job.run(self) {
     :wide_power => _ = parse("w + 1").pow(parse("999999"))
     :long_power => _ = parse("3").pow(parse("999999"))
     :deep_power => _ = parse("{tower} + 1").pow(parse("999999"))
+    :wide_exponent_power => {
+      sum = List.filled_by(995, n => "w^{995 - n}").join(" + ")
+      _ = parse("w^w^({sum}) + 1").pow(parse("{sum} + 9"))
+    }
   }
 }
 

@@ -89,6 +89,10 @@ fn try_too_large() {
   refused("many sums", () => parse_measure("a = {factors[..16].join("*")}{" + 1".repeat(size)}"))
   refused("a term for each item", () => measured("a = 0\nf(x) = [w]*x + 1", nested("f(", "a")))
   refused(
+    "ten sums for each digit",
+    () => measured("a = 0\ncons(x, y) = x{" + y".repeat(10)} + 1", nested("cons(a, ", "a")),
+  )
+  refused(
     "a long formula at each level",
     () => measured("a = 1\nf(x) = x{"*x".repeat(size)}", nested("f(", "a")),
   )
