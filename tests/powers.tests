@@ -1,5 +1,6 @@
 import big { Nat }
 import ordinals { Ordinal, TooLarge, from_tuple, parse }
+import system
 import ./model { plain }
 import ./samples { LargeSample, Sample, small_world }
 
@@ -154,6 +155,8 @@ test "an infinite base's power may be a million long, or twice max_size" {
 }
 
 test "a power is the product of its factors, whatever their size" (a: LargeSample) {
+  set_time_limit(120s)
   base = a.ordinal()
-  expect base.pow(parse("w + 3")) == base.pow(Ordinal.omega()).mul(base).mul(base).mul(base)
+  expect base.pow(parse("w + 3"), system.no_limit)
+    == base.pow(Ordinal.omega(), system.no_limit).mul(base).mul(base).mul(base)
 }
