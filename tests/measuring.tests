@@ -1,5 +1,6 @@
 import ordinals {
-  Expression, Measure, Misfit, NoFloor, ParseError, TooMuchWork, parse_expression, parse_measure,
+  Expression, Measure, Misfit, NoFloor, NotRising, ParseError, TooMuchWork, parse_expression,
+  parse_measure,
 }
 
 const regrouping = "a = 0\nmul(x, y) = 2*x + y + 1"
@@ -24,9 +25,22 @@ test measured {
   regrouping, "mul(mul(a, a(b, c)), d)"                 => "a has 2 children, but the measure gives it 0"
 }
 
+test "each child keeps its place, whichever is tallest" {
+  measure = "a = 1\nb = 2\ns(x) = x + 1\nf(x, y, z) = [w^2]*x + [w]*y + z"
+  expect measured(measure, "f(a, b, s(s(b)))") == "w^2 + w*2 + 4"
+  expect measured(measure, "f(a, s(s(b)), b)") == "w^2 + w*4 + 2"
+  expect measured(measure, "f(p, a, s(q))") == "the measure doesn't define p"
+}
+
 test "the floor is the smallest ordinal of a label without children" {
   expect "{parse_measure("a = [w]\nb = 2 + 3\nf(x) = x\nc = 7").floor}" == "5"
   expect parse_measure(each("f(x) = x + 1", "", " \n")) fails NoFloor {}
+}
+
+test "a fault in the text comes first, then a missing floor, then a formula that doesn't rise" {
+  expect parse_measure("f(x) = 1\ng(x) = )") fails ParseError { line: 2, column: 8, .. }
+  expect parse_measure("f(x) = 1") fails NoFloor {}
+  expect parse_measure("f(x) = 1\na = 0") fails NotRising { label: "f", child: "x" }
 }
 
 fn refusal(text: Str) -> Text {

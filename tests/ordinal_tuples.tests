@@ -27,6 +27,10 @@ test "an infinite first part is multiplied from the left" {
   expect tuple(["w^w + 2", "5"]) == parse("w^w + w*2 + 5")
 }
 
+test "tuples of different lengths can be level if a first part is infinite" {
+  expect tuple(["w"]) == Ordinal.omega() and tuple(["1", "0"]) == Ordinal.omega()
+}
+
 fn worker(jobs: [Natural], tries_left: Natural) -> Ordinal {
   bag = from_bag(jobs.map(size => Ordinal.from_int(size)))
   from_ordinal_tuple([bag, Ordinal.from_int(tries_left)])

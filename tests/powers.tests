@@ -19,6 +19,9 @@ test "worked powers" {
     ("w + 1", "3", "w^3 + w^2 + w + 1"),
     ("w + 1", "w", "w^w"),
     ("w^w + 2", "w + 1", "w^(w^2 + w) + w^(w^2)*2"),
+    ("w^2*2 + w*3 + 4", "3", "w^6*2 + w^5*3 + w^4*8 + w^3*3 + w^2*8 + w*3 + 4"),
+    ("w^2*2 + w*3 + 4", "w + 2", "w^(w + 4)*2 + w^(w + 3)*3 + w^(w + 2)*8 + w^(w + 1)*3 + w^w*4"),
+    ("w^2*2 + w*3", "3", "w^6*2 + w^5*3"),
     ("w^2 + w", "100000000000000000000", "w^200000000000000000000 + w^199999999999999999999"),
   )
 
@@ -152,6 +155,16 @@ test "an infinite base's power may be a million long, or twice max_size" {
   expect base.pow(parse("999"), max_size: 1000).terms().size == 1000
   expect base.pow(parse("1000"), max_size: 500_000) fails TooLarge { max_size: 500_000 }
   expect base.pow(parse("1000"), max_size: 500_001).terms().size == 1001
+}
+
+test "length limits even a first power, but no power of a finite base" {
+  set_time_limit(120s)
+
+  // Its length is 1,200,000.
+  long = Ordinal.omega_to(from_tuple(List.filled(600_000, 1)))
+  expect long.pow(Ordinal.one(), max_size: 600_000) == long
+  expect long.pow(Ordinal.one(), max_size: 599_999) fails TooLarge { max_size: 599_999 }
+  expect parse("2").pow(long, max_size: 1) == Ordinal.omega_to(long)
 }
 
 test "a power is the product of its factors, whatever their size" (a: LargeSample) {

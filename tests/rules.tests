@@ -50,6 +50,12 @@ test "a failing product is named with its powers" {
     == "rule 1 fails: the coefficient of ?b^2*?a is w on the left and w + 1 on the right"
 }
 
+test "each rule has its own variables" {
+  measure = "a = 0\nf(x, y) = x + y + 1\ng(x, y) = x + y + x*y"
+  expect verdict(measure, "f(?a, ?b) -> ?a\nf(?b, ?a) -> g(?a, ?b)")
+    == "rule 2 fails: the coefficient of ?b*?a is 0 on the left and 1 on the right"
+}
+
 test "a label that doesn't fit fails the first rule that has it" {
   expect verdict(regrouping, each("neg(?x) -> ?x", "a -> neg(a)", "neg(a) -> b\na -> a"))
     == "rule 1 fails: the measure doesn't define neg"
@@ -64,6 +70,16 @@ fn squared(times: Size) -> Text { "sq(".repeat(times) + "?x" + ")".repeat(times)
 test "repeated squaring is too large, which isn't a rule that fails" {
   set_time_limit(120s)
   expect verdict("a = 2\nsq(x) = x*x", "{squared(60)} -> ?x") fails TooMuchWork { .. }
+}
+
+test "a check stops at the first rule that fails or is too large" {
+  set_time_limit(120s)
+  measure = "a = 2\nsq(x) = x*x"
+  failing = "sq(?x) -> sq(?x)"
+  too_large = "{squared(60)} -> ?x"
+  expect verdict(measure, "{failing}\n{too_large}")
+    == "rule 1 fails: the constant is 4 on the left and 4 on the right"
+  expect verdict(measure, "{too_large}\n{failing}") fails TooMuchWork { .. }
 }
 
 test "a variable's power may be too large for an Int" {
