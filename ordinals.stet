@@ -33,7 +33,7 @@ import ./theory/measures { bag_form, ordinal_tuple_form, tuple_form }
 import ./theory/natural { merged }
 import ./theory/natural_products { is_at_most, multiplied, scaled_by }
 import ./theory/points { Point, origin }
-import ./theory/powers { finite_part, raised, repeated }
+import ./theory/powers { finite_part, raised, repeated_after }
 import ./theory/products { times }
 import ./theory/reading {
   NumberReading, Reading, TermReading, meaning, read_exponent, read_number, read_sum, read_term,

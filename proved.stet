@@ -159,7 +159,7 @@ pub fn length_refuses_no_short_power(a: Ordinal, b: Ordinal, max_size: Size) -> 
   spec power = powers.raised(a.form(), b.form())
 
   claim if written(power).size < 1_000_000 {
-    result == not sizes.is_too_wide(a.form(), b.form(), max_size)
+    result == not sizes.has_too_many_terms_or_bits(a.form(), b.form(), max_size)
   }
 
   proof sizes.length_fits_in_text(power)

@@ -1,6 +1,10 @@
-// Builds a power a term at a time, so that one that's too long is refused before it fills memory.
+// Builds a power a term at a time, so that one with too much length is refused before it fills
+// memory.
 
 part of ordinals
+
+// Whatever is written in under a million bytes has no more length than this.
+const always_allowed_length = 1_000_000
 
 // The first terms of an ordinal, and how much more length `max_size` has room for.
 type Draft { terms: List<Term>, room: Natural, max_size: Size }
@@ -20,58 +24,85 @@ fn Draft.push(edit self, take term: Term) fails TooLarge {
   @terms.push(term)
 }
 
-// Adds the terms that `right`'s infinite ones make in `left` times `right`. Those depend only on
-// `lead`, which is `left`'s first exponent, so `left` needn't be built.
-fn Draft.push_product(edit self, left: ProofOnly<Form>, lead: Ordinal, right: Ordinal)
+// Adds the terms that `factor`'s infinite ones make in `front` times `factor`. Those depend only on
+// `lead`, which is `front`'s first exponent, so `front` needn't be built.
+fn Draft.push_product(edit self, front: ProofOnly<Form>, lead: Ordinal, factor: Ordinal)
     fails TooLarge {
-  spec whole = followed_by(old @terms, times(left, right.form()))
+  spec whole = followed_by(old @terms, times(front, factor.form()))
 
-  proved require left is :term(first, _, _) and first == lead.form()
+  proved require front is :term(first, _, _) and first == lead.form()
 
   claim @max_size == old @max_size
   claim if succeeds {
-    whole == followed_by(@terms, times(left, finite_part(right.form())))
+    whole == followed_by(@terms, times(front, finite_part(factor.form())))
   }
 
   claim if fails TooLarge { max_size } {
     max_size == @max_size and length(whole) > sizes.max_length(max_size)
   }
 
-  proof right.split_at(0)
-  for at, term in right.terms() {
-    invariant whole == followed_by(@terms, times(left, right.tail(at)))
-    invariant finite_part(right.form()) == finite_part(right.tail(at))
+  proof factor.split_at(0)
+  for at, term in factor.terms() {
+    invariant whole == followed_by(@terms, times(front, factor.tail(at)))
+    invariant finite_part(factor.form()) == finite_part(factor.tail(at))
 
-    proof right.split_at(at)
+    proof factor.split_at(at)
     if term.exponent.is_zero() { return }
     product = Term { exponent: lead.add(term.exponent), coefficient: term.coefficient }
-    proof pushing(@terms, product, times(left, right.tail(at + 1)))
-    proof lengths_add(@terms, times(left, right.tail(at)))
+    proof pushing(@terms, product, times(front, factor.tail(at + 1)))
+    proof lengths_add(@terms, times(front, factor.tail(at)))
     @push(product)
   }
+}
+
+fn Draft.finish(take self) -> Ordinal {
+  spec whole = followed_by((old self).terms, :zero)
+
+  proved require is_normal(followed_by(@terms, :zero))
+
+  claim result.form() == whole and length(whole) <= sizes.max_length((old self).max_size)
+
+  proof joining(@terms, [])
+  proof lengths_add(@terms, :zero)
+  of_terms(take @terms)
+}
+
+fn Draft.finish_with(take self, take last: Term) -> Ordinal fails TooLarge {
+  spec whole = followed_by((old self).terms, (old last).before(:zero))
+
+  proved require is_normal(followed_by(@terms, last.before(:zero)))
+
+  claim fails == (length(whole) > sizes.max_length((old self).max_size))
+  claim if succeeds { result.form() == whole }
+  claim if fails TooLarge { max_size } { max_size == (old self).max_size }
+
+  proof pushing(@terms, last, :zero)
+  proof lengths_add(@terms, last.before(:zero))
+  @push(last)
+  @finish()
 }
 
 // Takes this term's length from `room`, or returns none as soon as that runs out.
 fn Term.room_after(self, room: Natural) -> Natural? {
   spec needed = length(@before(:zero))
 
-  claim if result is some(left) { left == room - needed } else { needed > room }
+  claim if result is some(spare) { spare == room - needed } else { needed > room }
 
-  var left = room - 1 - @coefficient.bit_length() / 64
+  var spare = room - 1 - @coefficient.bit_length() / 64
   var pending: List<Ordinal> = [@exponent]
-  while left >= 0 {
-    invariant left - pending.sum(sum => length(sum.form())) == room - needed
-    decreases left + pending.size
+  while spare >= 0 {
+    invariant spare - pending.sum(sum => length(sum.form())) == room - needed
+    decreases spare + pending.size
 
-    sum = pending.pop() else return left
+    sum = pending.pop() else return spare
     proof sum.split_at(0)
     for at, term in sum.outline() {
-      invariant left - pending.sum(other => length(other.form())) - length(sum.tail(at))
+      invariant spare - pending.sum(other => length(other.form())) - length(sum.tail(at))
         == room - needed
 
       proof sum.split_at(at)
-      left -= 1 + term.coefficient.bit_length() / 64
-      if left < 0 { return none }
+      spare -= 1 + term.coefficient.bit_length() / 64
+      if spare < 0 { return none }
       pending.push(sum.exponent(at))
     }
   }

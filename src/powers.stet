@@ -14,9 +14,6 @@ TooLarge is Shown {
 
 pub const default_max_size = 1_000_000
 
-// Whatever is written in under a million bytes has no more length than this.
-const always_allowed_length = 1_000_000
-
 // Returns this ordinal to a power. So 2^w is w, and 0^0 is 1.
 //
 // A short exponent can ask for a huge answer: where it ends in n, a base of 2 needs n + 1 bits, and
@@ -33,43 +30,81 @@ pub fn Ordinal.pow(self, exponent: Ordinal, max_size: Size = default_max_size) -
 
   if exponent.is_zero() { return Ordinal.one() }
   if @is_zero() or @compare(Ordinal.one()) == 0 { return self }
-
-  // If the exponent is w*q + n, the power is (self^w)^q * self^n.
-  Division { quotient, remainder } = exponent.div_rem(Ordinal.omega()) else never
-  proof powers.below_omega_is_finite(remainder.form())
-  count = remainder.to_nat() else never
-  proof powers.units_are_the_finite_term(exponent.form())
-  prove count.value() == powers.units(exponent.form())
-  proof sizes.least_size_of_power(@form(), exponent.form(), max_size)
-  growth = count.mul(Nat.from_u64(u64(@growth_per_factor())))
-  if growth.compare(Nat.from_u64(u64(max_size))) >= 0 { fail TooLarge { max_size } }
-
-  if not @is_finite() {
-    proof sizes.start_is_shorter(@form(), quotient.form(), count.value())
-    return @repeat_after(@start_of_power(quotient, max_size), count, max_size)
-  }
-
-  // A number's power may still be too long, but it has under twice `max_size` bits, so count them.
-  prove sizes.leading_bits(repeated(@form(), count.value())) < 2 * max_size
-  product = @repeat(count)
-  if product.terms()[0].coefficient.bit_length() > max_size { fail TooLarge { max_size } }
-  proof products.one_changes_nothing(quotient.form())
-  Ordinal.omega_to(quotient).mul(product)
+  if @to_nat() is some(base) { return finite_power(base, exponent, max_size) }
+  @infinite_power(exponent, max_size)
 }
 
-// How many terms each further factor adds to a power of this ordinal, or at least how many bits.
-fn Ordinal.growth_per_factor(self) -> Size {
-  require not @is_zero()
+// The exponent w*omegas + count. A base to that power is (base^w)^omegas, which is a power of w,
+// followed by `count` factors of the base.
+type SplitExponent { omegas: Ordinal, count: Nat }
+
+fn split_exponent(exponent: Ordinal) -> SplitExponent {
+  claim result.omegas.form() == powers.omegas(exponent.form())
+  claim result.count.value() == powers.units(exponent.form())
+
+  Division { quotient, remainder } = exponent.div_rem(Ordinal.omega()) else never
+  proof powers.below_omega_is_finite(remainder.form())
+  SplitExponent { omegas: quotient, count: remainder.to_nat() else never }
+}
+
+// Whether `count` factors outgrow `max_size`, if a power starts at 1 and each adds `growth`.
+fn outgrows(count: Nat, growth: Size, max_size: Size) -> Bool {
+  claim result == (count.value() * growth >= max_size)
+
+  count.mul(Nat.from_u64(u64(growth))).compare(Nat.from_u64(u64(max_size))) >= 0
+}
+
+// A number to the power w is w, so the answer is the one term w^omegas*base^count.
+fn finite_power(base: Nat, exponent: Ordinal, max_size: Size) -> Ordinal fails TooLarge {
+  spec number = forms.finite(base.value())
+
+  proved require base.value() > 1 and not exponent.is_zero()
+
+  claim if succeeds { result.form() == raised(number, exponent.form()) }
+  claim fails == is_too_large(number, exponent.form(), max_size)
+  claim if fails TooLarge { max_size: named } { named == max_size }
+
+  SplitExponent { omegas, count } = split_exponent(exponent)
+  proof powers.units_are_the_finite_term(exponent.form())
+  proof sizes.least_size_of_power(number, exponent.form(), max_size)
+  least_bits_per_factor = base.bit_length() - 1
+  if outgrows(count, least_bits_per_factor, max_size) { fail TooLarge { max_size } }
+
+  // It may still have too many bits, but under twice `max_size`, so work it out and count them.
+  coefficient = base.pow(Size(count.to_u64() else never))
+  prove coefficient.bit_length() < 2 * max_size
+  if coefficient.bit_length() > max_size { fail TooLarge { max_size } }
+  proof products.one_changes_nothing(omegas.form())
+  of_terms([Term { exponent: omegas, coefficient }])
+}
+
+fn Ordinal.infinite_power(self, exponent: Ordinal, max_size: Size) -> Ordinal fails TooLarge {
+  proved require not @is_finite() and not exponent.is_zero()
+
+  claim if succeeds { result.form() == raised(@form(), exponent.form()) }
+  claim fails == is_too_large(@form(), exponent.form(), max_size)
+  claim if fails TooLarge { max_size: named } { named == max_size }
+
+  SplitExponent { omegas, count } = split_exponent(exponent)
+  proof powers.units_are_the_finite_term(exponent.form())
+  proof sizes.least_size_of_power(@form(), exponent.form(), max_size)
+  if outgrows(count, @terms_per_factor(), max_size) { fail TooLarge { max_size } }
+  proof sizes.start_is_shorter(@form(), omegas.form(), count.value())
+  @repeat_after(@start_of_power(omegas, max_size), count, max_size)
+}
+
+// How many terms each further factor adds to a power of this infinite ordinal.
+fn Ordinal.terms_per_factor(self) -> Size {
+  require not @is_finite()
   claim result == sizes.growth(@form())
 
   proof @counting_terms()
-  if @is_finite() { return @terms()[0].coefficient.bit_length() - 1 }
   if @is_limit() { 0 } else { @outline().size - 1 }
 }
 
-// This ordinal to the power w*quotient is a power of w. Returns its exponent.
-fn Ordinal.start_of_power(self, quotient: Ordinal, max_size: Size) -> Ordinal fails TooLarge {
-  spec start = times(powers.limit_exponent(@form()), quotient.form())
+// This infinite ordinal to the power w*omegas is w^start. Returns that `start`.
+fn Ordinal.start_of_power(self, omegas: Ordinal, max_size: Size) -> Ordinal fails TooLarge {
+  spec start = times(powers.limit_exponent(@form()), omegas.form())
 
   require not @is_finite()
 
@@ -81,22 +116,21 @@ fn Ordinal.start_of_power(self, quotient: Ordinal, max_size: Size) -> Ordinal fa
   lead = @exponent(0)
   proof @split_at(0)
   proof lead.split_at(0)
-  proof products.times_is_associative(lead.form(), forms.omega(), quotient.form())
-  proof powers.multiple_has_no_finite_part(quotient.form())
+  proof products.times_is_associative(lead.form(), forms.omega(), omegas.form())
+  proof powers.multiple_has_no_finite_part(omegas.form())
   var draft = Draft(max_size)
-  draft.push_product(proof_only(lead.form()), lead.exponent(0), Ordinal.omega().mul(quotient))
-  proof products.times_is_normal(lead.form(), times(forms.omega(), quotient.form()))
-  proof joining(draft.terms, [])
-  of_terms(draft.terms)
+  draft.push_product(proof_only(lead.form()), lead.exponent(0), Ordinal.omega().mul(omegas))
+  proof products.times_is_normal(lead.form(), times(forms.omega(), omegas.form()))
+  draft.finish()
 }
 
-// Multiplies w^start by `count` copies of this infinite ordinal.
+// Multiplies w^start by `count` factors of this infinite ordinal.
 //
-// The last copy's infinite terms make the first terms of the answer. All that's left is then the
-// product of the other factors, times that copy's finite part.
+// It works back from the last factor, whose infinite terms make the first terms of the answer. The
+// rest of the answer is the product of the earlier factors, times the last one's finite term.
 fn Ordinal.repeat_after(self, start: Ordinal, count: Nat, max_size: Size) -> Ordinal
     fails TooLarge {
-  spec whole = powers.repeated_after(start.form(), @form(), count.value())
+  spec whole = repeated_after(start.form(), @form(), count.value())
 
   require not @is_finite()
 
@@ -108,46 +142,49 @@ fn Ordinal.repeat_after(self, start: Ordinal, count: Nat, max_size: Size) -> Ord
     named == max_size and length(whole) > sizes.max_length(max_size)
   }
 
-  lead = @exponent(0)
-  units = @finite_term()
-  var draft = Draft(max_size), left = count, last = self
-  spec var scale = 1
-  proof @split_at(0)
+  var draft = Draft(max_size)
   proof powers.peeling(start.form(), @form(), count.value(), 1)
+  var earlier = count.checked_sub(Nat.from_u64(1))
+    else return draft.finish_with(Term { exponent: start, coefficient: Nat.from_u64(1) })
+
+  lead = @exponent(0)
+  proof @split_at(0)
   proof products.one_changes_nothing(whole)
-  while not last.is_zero() and left.checked_sub(Nat.from_u64(1)) is some(others) {
-    invariant draft.max_size == max_size and left.value() <= count.value()
-    invariant scale == (if left.value() == count.value() { 1 } else { units.value() })
-    invariant last.form() == times(@form(), forms.finite(scale))
+  proof products.one_changes_nothing(@form())
+  proof powers.peeling(start.form(), @form(), earlier.value(), 1)
+  spec all_but_last = repeated_after(start.form(), @form(), earlier.value())
+  draft.push_product(proof_only(all_but_last), lead_after(start, lead, earlier), self)
+
+  // A limit has no finite term, so that's the whole answer.
+  finite_term = @finite_term()
+  if finite_term.is_zero() { return draft.finish() }
+
+  // Each earlier factor takes in the finite term after it, and then ends in the same one itself.
+  scaled_factor = @mul(Ordinal.from_nat(copy finite_term))
+  while earlier.checked_sub(Nat.from_u64(1)) is some(fewer) {
+    invariant draft.max_size == max_size
     invariant whole == followed_by(
       draft.terms,
-      times(powers.repeated_after(start.form(), @form(), left.value()), forms.finite(scale)),
+      times(repeated_after(start.form(), @form(), earlier.value()), finite_part(@form())),
     )
-    decreases left.value()
+    decreases earlier.value()
 
-    spec front = powers.repeated_after(start.form(), @form(), others.value())
-    proof powers.peeling(start.form(), @form(), others.value(), scale)
-    draft.push_product(proof_only(front), start.add(lead.mul(Ordinal.from_nat(copy others))), last)
-    if left.compare(count) == 0 { last = @mul(Ordinal.from_nat(copy units)) }
-    left = others
-    spec scale = units.value()
+    spec front = repeated_after(start.form(), @form(), fewer.value())
+    proof powers.peeling(start.form(), @form(), fewer.value(), finite_term.value())
+    draft.push_product(proof_only(front), lead_after(start, lead, fewer), scaled_factor)
+    earlier = fewer
   }
 
-  coefficient = if count.is_zero() { Nat.from_u64(1) } else { units }
-  prove scale == coefficient.value() and (scale == 0 or left.value() == 0)
-  prove powers.repeated_after(start.form(), @form(), 0) == forms.omega_to(start.form())
-  prove whole
-    == followed_by(draft.terms, if scale == 0 { :zero } else { :term(start.form(), scale, :zero) })
-  if not coefficient.is_zero() {
-    term = Term { exponent: start, coefficient }
-    proof pushing(draft.terms, term, :zero)
-    proof lengths_add(draft.terms, term.before(:zero))
-    draft.push(term)
-  }
+  prove repeated_after(start.form(), @form(), earlier.value()) == forms.omega_to(start.form())
+  prove whole == followed_by(draft.terms, :term(start.form(), finite_term.value(), :zero))
+  draft.finish_with(Term { exponent: start, coefficient: finite_term })
+}
 
-  proof joining(draft.terms, [])
-  proof lengths_add(draft.terms, :zero)
-  of_terms(draft.terms)
+// The first exponent of w^start times `count` factors, each of whose own is `lead`.
+fn lead_after(start: Ordinal, lead: Ordinal, count: Nat) -> Ordinal {
+  claim result.form() == plus(start.form(), times(lead.form(), forms.finite(count.value())))
+
+  start.add(lead.mul(Ordinal.from_nat(copy count)))
 }
 
 // Returns the number that this ordinal ends in, which is 0 for a limit.
@@ -172,28 +209,4 @@ proof fn last_term_is_the_finite_part(terms: [Term]) {
     }
 
   if terms.size > 0 { last_term_is_the_finite_part(terms[1..]) }
-}
-
-// Multiplies `count` copies of this number.
-fn Ordinal.repeat(self, count: Nat) -> Ordinal {
-  claim result.form() == repeated(@form(), count.value())
-  claim terminates
-
-  var product = Ordinal.one(), square = self, left = count
-  proof powers.repeated_is_normal(@form(), count.value())
-  proof products.one_changes_nothing(repeated(@form(), count.value()))
-  while not left.is_zero() {
-    invariant times(product.form(), repeated(square.form(), left.value()))
-      == repeated(@form(), count.value())
-    decreases left.value()
-
-    proof powers.halving(product.form(), square.form(), left.value())
-    if left.is_odd() { product = product.mul(square) }
-    left = left.shr(1)
-
-    // The square after the last would be twice the size of the answer.
-    if not left.is_zero() { square = square.mul(square) }
-  }
-
-  product
 }

@@ -70,8 +70,8 @@ fn is_refused(base: Str, exponent: Ordinal) -> Bool {
   false
 }
 
-// 3^630929 has a million bits. Of the powers that are worked out and then refused, 3^999999 is the
-// longest.
+// 3^630929 has a million bits. Of the powers that are worked out and then refused, 3^999999 has the
+// most.
 fn try_default_max_size() {
   timed("power at the limit", () => not is_refused("3", Ordinal.from_int(630_929)))
   timed("power past the limit", () => is_refused("3", Ordinal.from_int(630_930)))

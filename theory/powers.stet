@@ -41,28 +41,6 @@ pub proof fn repeated_is_normal(a: Form, n: Int) {
   }
 }
 
-proof fn repeated_square(a: Form, n: Int) {
-  require is_normal(a), n >= 0
-  claim repeated(times(a, a), n) == repeated(a, 2 * n)
-
-  if n > 0 {
-    repeated_square(a, n - 1)
-    repeated_is_normal(a, 2 * n - 2)
-    times_is_associative(a, a, repeated(a, 2 * n - 2))
-  }
-}
-
-// One step of raising by squaring.
-pub proof fn halving(product: Form, a: Form, n: Int) {
-  require is_normal(product), is_normal(a), n >= 0
-  claim times(product, repeated(a, n))
-    == times(if n % 2 == 1 { times(product, a) } else { product }, repeated(times(a, a), n / 2))
-
-  repeated_square(a, n / 2)
-  repeated_is_normal(a, n - 1)
-  times_is_associative(product, a, repeated(a, n - 1))
-}
-
 // w^start, times n copies of a.
 pub spec fn repeated_after(start: Form, a: Form, n: Int) -> Form {
   times(omega_to(start), repeated(a, n))

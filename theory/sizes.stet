@@ -40,15 +40,16 @@ pub spec fn growth(a: Form) -> Int {
 
 // The rule by which `pow` refuses a^b.
 pub spec fn is_too_large(a: Form, b: Form, max_size: Int) -> Bool {
-  is_too_wide(a, b, max_size) or is_too_long(a, b, max_size)
+  has_too_many_terms_or_bits(a, b, max_size) or is_too_long(a, b, max_size)
 }
 
+// "Long" always refers to `length`, which only limits an infinite base's powers.
 pub spec fn is_too_long(a: Form, b: Form, max_size: Int) -> Bool {
   a is :term(e, _, _) and e != :zero and length(raised(a, b)) > max_length(max_size)
 }
 
-// Whether a^b has too many terms, or too many bits if a is finite.
-pub spec fn is_too_wide(a: Form, b: Form, max_size: Int) -> Bool {
+// Terms count if a is infinite, and bits if it's finite.
+pub spec fn has_too_many_terms_or_bits(a: Form, b: Form, max_size: Int) -> Bool {
   if not is_less(one(), a) or b == :zero { return false }
   n = coefficient_of(b, :zero)
   if a is :term(:zero, c, _) { bit_size(power(c, n)) > max_size } else { n * growth(a) >= max_size }
@@ -71,20 +72,22 @@ pub proof fn least_size_of_power(a: Form, b: Form, max_size: Int) {
   }
 }
 
-// No power that fits is too wide, and any other is.
+// A power that fits never has too many terms or bits, and any other does.
 pub proof fn size_of_power(a: Form, b: Form, max_size: Int) {
   require is_normal(a), is_normal(b)
-  claim if is_too_wide(a, b, max_size) { not fits(raised(a, b), max_size) }
-  claim if max_size > 0 and not is_too_wide(a, b, max_size) {
+  claim if has_too_many_terms_or_bits(a, b, max_size) { not fits(raised(a, b), max_size) }
+  claim if max_size > 0 and not has_too_many_terms_or_bits(a, b, max_size) {
     term_count(raised(a, b)) <= if is_limit(a) { term_count(a) } else { max_size }
   }
 
-  claim if max_size > 0 and not is_too_wide(a, b, max_size) and a is :zero | :term(:zero, _, _) {
+  claim if max_size > 0
+      and not has_too_many_terms_or_bits(a, b, max_size)
+      and a is :zero | :term(:zero, _, _) {
     leading_bits(raised(a, b)) <= max_size
   }
 
   claim if a is :term(:zero, _, _) and is_less(one(), a) and b != :zero {
-    is_too_wide(a, b, max_size) == (leading_bits(raised(a, b)) > max_size)
+    has_too_many_terms_or_bits(a, b, max_size) == (leading_bits(raised(a, b)) > max_size)
   }
 
   if is_less(one(), a) and b != :zero {
