@@ -58,3 +58,16 @@ test "arithmetic on polynomials stops when its budget runs out" {
   var budget = Budget { max_work: 10_000 }
   expect sample_square(edit budget) fails TooMuchWork { max_work: 10_000 }
 }
+
+// Memory that's never freed would have a long check refused, and a second `free` would let one fill
+// the heap.
+test "a side of a rule holds only its own memory, and a finished rule holds none" {
+  measure = parse_measure("a = 2*[w + 1]\nsame(x) = x\nf(x, y) = x*x + (y + 1)*x + y")
+  side = each("a", "?x", "same(?x)", "same(f(a, a))", "f(same(a), f(?x, ?y))")
+  rule = parse_rules("{side} -> {each("a", "same(?x)")}")[0]
+  var budget = Budget { max_work: default_max_work }
+  left = measure.polynomial_of(rule.left, edit budget)
+  expect budget.held == left.cost.words and budget.held > 0
+  _ = measure.find_fault(rule, edit budget)
+  expect budget.held == left.cost.words
+}

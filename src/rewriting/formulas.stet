@@ -10,6 +10,7 @@ type Part = constant(Ordinal) | child(Size) | sum(Size, Size) | product(Size, Si
 type Formula { children: List<Text>, parts: List<Part> }
   claim @parts.size > 0 and are_well_formed(@parts, @children.size)
 
+// This takes over the children, and frees each of them unless it's the answer.
 fn Formula.apply(self, children: [Polynomial], edit budget: Budget) -> Polynomial
     fails TooMuchWork {
   proved require children.size == @children.size
@@ -32,14 +33,22 @@ fn Formula.apply(self, children: [Polynomial], edit budget: Budget) -> Polynomia
     }
 
     if part is :sum(a, b) | :product(a, b) {
-      @discard(a, edit values, edit budget)
-      @discard(b, edit values, edit budget)
+      @free_operand(a, edit values, edit budget)
+      @free_operand(b, edit values, edit budget)
     }
 
     values.push(value)
   }
 
+  for at, child in children {
+    if not @is_just_child(at) { budget.free(child.cost) }
+  }
+
   operand(values, values.size - 1)
+}
+
+fn Formula.is_just_child(self, at: Size) -> Bool {
+  @parts.last() is some(:child(child)) and child == at
 }
 
 fn operand(values: [Polynomial?], at: Size) -> Polynomial {
@@ -48,11 +57,11 @@ fn operand(values: [Polynomial?], at: Size) -> Polynomial {
   values[at] else panic("each part of a formula is used once")
 }
 
-// Frees a part's value, unless it's a child's, which other parts may need too.
-fn Formula.discard(self, at: Size, edit values: List<Polynomial?>, edit budget: Budget) {
+// Frees a part's value once it's been used. A child's has to wait, since other parts may need it.
+fn Formula.free_operand(self, at: Size, edit values: List<Polynomial?>, edit budget: Budget) {
   require at < values.size <= @parts.size
 
-  if @parts[at] is not :child(_) { budget.release(operand(values, at).held) }
+  if @parts[at] is not :child(_) { budget.free(operand(values, at).cost) }
   values[at] = none
 }
 

@@ -86,29 +86,35 @@ fn read_child_names(edit input: scan.Scanner) -> Map<Text, Size> fails ParseErro
   }
 }
 
+// The lowest ordinal so far, whose memory is held until a lower one is found.
+type Floor { ordinal: Ordinal, cost: Cost }
+
 fn find_floor(formulas: Map<Text, Formula>, max_work: Size) -> Ordinal? fails TooMuchWork {
   claim if succeeds and result is some(lowest) { is_floor_of(formulas, lowest.form()) }
 
-  var budget = Budget { max_work }, floor: Ordinal? = none
+  var budget = Budget { max_work }, floor: Floor? = none
   for _, formula in formulas {
     invariant every label, other in formulas {
       _rest.has(label)
         or other.children.size > 0
-        or (floor is some(lowest) and is_at_most(lowest.form(), other.value([])))
+        or (floor is some(lowest) and is_at_most(lowest.ordinal.form(), other.value([])))
     }
 
     if not formula.children.is_empty() { continue }
     polynomial = formula.apply([], edit budget)
     ordinal = polynomial.constant()
-    if floor is some(lowest) and lowest.is_less_than(ordinal) {
-      budget.release(polynomial.held)
-      continue
+    if floor is some(lowest) {
+      if lowest.ordinal.is_less_than(ordinal) {
+        budget.free(polynomial.cost)
+        continue
+      }
+
+      budget.free(lowest.cost)
     }
 
-    budget.keep_only(polynomial.held, since: 0)
-    proof lowering_the_floor(ordinal.form(), (floor else ordinal).form())
-    floor = ordinal
+    proof lowering_the_floor(ordinal.form(), (floor?.ordinal else ordinal).form())
+    floor = Floor { ordinal, cost: polynomial.cost }
   }
 
-  floor
+  floor?.ordinal
 }

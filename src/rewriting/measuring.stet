@@ -46,19 +46,13 @@ fn Measure.check_fit(self, expression: Expression, edit budget: Budget) fails Mi
   }
 }
 
-// An expression, what the budget held when it was reached, the position of its tallest child, and
-// the polynomials of the children that have had their turns, in that order.
-type Visit {
-  expression: Expression,
-  held_before: Size,
-  tallest: Size,
-  children: List<Polynomial> = [],
-}
+// An expression, the position of its tallest child, and the polynomials of the children that have
+// had their turns, in that order.
+type Visit { expression: Expression, tallest: Size, children: List<Polynomial> = [] }
   claim @tallest < max(@expression.children.size, 1)
 
-fn Visit.new(expression: Expression, budget: Budget) -> Visit {
-  tallest = expression.children.find_max_by(child => child.height) else 0
-  Visit { expression, held_before: budget.held, tallest }
+fn Visit.new(expression: Expression) -> Visit {
+  Visit { expression, tallest: expression.children.find_max_by(child => child.height) else 0 }
 }
 
 // The tallest child trades turns with the first. Otherwise a list that's nested to the right would
@@ -73,23 +67,23 @@ fn Measure.polynomial_of(self, expression: Expression, edit budget: Budget) -> P
   proved require @fits(expression)
   claim if succeeds { @expands(expression, result) }
 
-  var visit = Visit(expression, budget), parents = List<Visit>()
+  var visit = Visit(expression), parents = List<Visit>()
   loop {
     invariant @is_right_so_far(visit) and @is_path(expression, parents, visit.expression)
 
     if visit.expression.children.get(visit.child_at_turn(visit.children.size)) is some(child) {
-      parents.push(replace(edit visit, Visit(child, budget)))
+      parents.push(replace(edit visit, Visit(child)))
       continue
     }
 
     if visit.tallest > 0 { visit.children.swap(0, visit.tallest) }
     polynomial = @finish(visit.expression, visit.children, edit budget)
-    budget.keep_only(polynomial.held, since: visit.held_before)
     visit = parents.pop() else return polynomial
     visit.children.push(polynomial)
   }
 }
 
+// Makes an expression's polynomial from its children's, which it takes over.
 fn Measure.finish(
   self,
   expression: Expression,
@@ -102,7 +96,11 @@ fn Measure.finish(
 
   if expression.variable is some(variable) {
     floor = Polynomial.of_constant(@floor, edit budget)
-    return floor.add(Polynomial.of_variable(variable, edit budget), edit budget)
+    excess = Polynomial.of_variable(variable, edit budget)
+    sum = floor.add(excess, edit budget)
+    budget.free(floor.cost)
+    budget.free(excess.cost)
+    return sum
   }
 
   formula = @formulas.get(expression.label) else never

@@ -12,36 +12,24 @@ type Monomial { variables: Ordinal, coefficient: Ordinal }
 type Polynomial {
   monomials: Frozen<List<Monomial>>,
 
-  // How many of a coefficient's top levels this call may have built. A sum builds terms, and a
-  // product builds their exponents too. All below that is shared with the measure's constants.
-  built_levels: Size,
-
-  // What a Budget counts the whole of it as, and the part that was built.
-  words: Size,
-  held: Size,
+  // How much of each coefficient was built.
+  built: Built,
+  cost: Cost,
 }
 
-fn Polynomial.new(
-  take monomials: List<Monomial>,
-  built_levels: Size,
-  edit budget: Budget,
-) -> Polynomial fails TooMuchWork {
+fn Polynomial.new(take monomials: List<Monomial>, built: Built, edit budget: Budget) -> Polynomial
+    fails TooMuchWork {
   claim if succeeds { identical(result.monomials.value, old monomials) }
 
-  held = budget.held
-  budget.spend(steps_per_visit, words_per_term)
-  spent = budget.spent
+  var cost = Cost { words: words_per_term }
   for monomial in monomials {
-    if not monomial.variables.is_zero() { budget.pay_for(monomial.variables, built_levels: 1) }
-    budget.pay_for(monomial.coefficient, built_levels)
+    if not monomial.variables.is_zero() { cost = budget.price(cost, monomial.variables, :terms) }
+    cost = budget.price(cost, monomial.coefficient, built)
   }
 
-  Polynomial {
-    monomials: Frozen.of(monomials),
-    built_levels,
-    words: budget.spent - spent,
-    held: budget.held - held,
-  }
+  budget.spend(steps_per_visit + cost.steps)
+  budget.hold(cost.words)
+  Polynomial { monomials: Frozen.of(monomials), built, cost }
 }
 
 fn Polynomial.of_constant(constant: Ordinal, edit budget: Budget) -> Polynomial fails TooMuchWork {
@@ -49,13 +37,13 @@ fn Polynomial.of_constant(constant: Ordinal, edit budget: Budget) -> Polynomial 
     every point: Point { result.value_at(point) == constant.form() }
   }
 
-  if constant.is_zero() { return Polynomial([], built_levels: 0, edit budget) }
+  if constant.is_zero() { return Polynomial([], built: :nothing, edit budget) }
   monomial = Monomial { variables: Ordinal.zero(), coefficient: constant }
   prove every point: Point { monomial.value_at(point) == constant.form() } by {
     monomial.simple_values(point)
   }
 
-  Polynomial([monomial], built_levels: 0, edit budget)
+  Polynomial([monomial], built: :nothing, edit budget)
 }
 
 fn Polynomial.of_variable(variable: Size, edit budget: Budget) -> Polynomial fails TooMuchWork {
@@ -69,7 +57,7 @@ fn Polynomial.of_variable(variable: Size, edit budget: Budget) -> Polynomial fai
     monomial.value_of_variable(variable, point)
   }
 
-  Polynomial([monomial], built_levels: 1, edit budget)
+  Polynomial([monomial], built: :terms, edit budget)
 }
 
 fn Polynomial.constant(self) -> Ordinal {
@@ -91,9 +79,9 @@ fn Polynomial.add(self, other: Polynomial, edit budget: Budget) -> Polynomial fa
     is_sum(result.monomials.value, @monomials.value, other.monomials.value)
   }
 
-  budget.check_room(max(@held, other.held))
-  built_levels = max(1, max(@built_levels, other.built_levels))
-  Polynomial(add_monomials(@monomials, other.monomials), built_levels, edit budget)
+  @check_room_to_combine(other, budget)
+  built: Built = if @built is :exponents or other.built is :exponents { :exponents } else { :terms }
+  Polynomial(add_monomials(@monomials, other.monomials), built, edit budget)
 }
 
 fn Polynomial.mul(self, other: Polynomial, edit budget: Budget) -> Polynomial fails TooMuchWork {
@@ -101,8 +89,8 @@ fn Polynomial.mul(self, other: Polynomial, edit budget: Budget) -> Polynomial fa
     is_product(result.monomials.value, @monomials.value, other.monomials.value)
   }
 
-  budget.pay_for_product(@words, other.words)
-  budget.check_room(max(@held, other.held))
+  budget.pay_for_product(@cost, other.cost)
+  @check_room_to_combine(other, budget)
   product = if @monomials.size <= other.monomials.size {
     multiply_monomials(@monomials, other.monomials)
   } else {
@@ -110,7 +98,12 @@ fn Polynomial.mul(self, other: Polynomial, edit budget: Budget) -> Polynomial fa
     multiply_monomials(other.monomials, @monomials)
   }
 
-  Polynomial(product, built_levels: 2, edit budget)
+  Polynomial(product, built: :exponents, edit budget)
+}
+
+// A sum or a product is only paid for once it's built, so first see that there's about enough room.
+fn Polynomial.check_room_to_combine(self, other: Polynomial, budget: Budget) fails TooMuchWork {
+  budget.check_room(max(@cost.words, other.cost.words))
 }
 
 // Returns the first of `needed`'s monomials whose coefficient is smaller here, and that

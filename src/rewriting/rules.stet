@@ -83,7 +83,6 @@ pub fn Measure.check_rules(self, rules: [Rule], max_work: Size = default_max_wor
   var budget = Budget { max_work }
   for at, rule in rules {
     if @find_fault(rule, edit budget) is some(reason) { fail FailedRule { number: at + 1, reason } }
-    budget.keep_only(0, since: 0)
   }
 }
 
@@ -96,7 +95,8 @@ fn Measure.find_fault(self, rule: Rule, edit budget: Budget) -> RuleFault? fails
   right = @polynomial_of(rule.right, edit budget)
 
   // With 1 added to the right, the constants can be compared like any other coefficients.
-  needed = right.add(Polynomial.of_constant(Ordinal.one(), edit budget), edit budget)
+  one = Polynomial.of_constant(Ordinal.one(), edit budget)
+  needed = right.add(one, edit budget)
   prove every point: Point {
     if signed_order(left.value_at(point), needed.value_at(point)) >= 0 {
       signed_order(left.value_at(point), right.value_at(point)) > 0
@@ -105,6 +105,11 @@ fn Measure.find_fault(self, rule: Rule, edit budget: Budget) -> RuleFault? fails
     differences.one_more_is_greater(left.value_at(point), right.value_at(point))
   }
 
+  // Nothing more is built for this rule.
+  budget.free(left.cost)
+  budget.free(right.cost)
+  budget.free(one.cost)
+  budget.free(needed.cost)
   (monomial, found) = try left.first_shortfall(needed)
   if monomial.variables.is_zero() { return :constants(found, right.constant()) }
   :coefficients(monomial.factors(rule.variables), found, monomial.coefficient)
