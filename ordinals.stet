@@ -8,7 +8,7 @@ pub module
 // This has each `never` proved unreachable, so that no answer rests on a test made at run time.
 must only panic explicitly
 
-part src/terms, src/towers, src/order, src/trees, src/descent
+part src/terms, src/proofs/terms, src/towers, src/order, src/trees, src/descent
 part src/notation, src/writer, src/grammar
 part src/sums
 part src/products
@@ -105,43 +105,6 @@ pub fn Ordinal.omega_to(exponent: Ordinal) -> Ordinal {
   claim result.form() == :term(exponent.form(), 1, :zero)
 
   of_terms([Term { exponent, coefficient: Nat.from_u64(1) }])
-}
-
-// Returns the terms of the normal form, largest first. Zero has none.
-pub fn Ordinal.terms(self) -> Frozen<List<Term>> {
-  claim form_of(result.value) == @form() and result.size == @outline().size
-  claim every at in 0..result.size {
-    result[at].exponent.form() == @exponent(at).form()
-      and result[at].coefficient == @outline()[at].coefficient
-  }
-
-  tower = @tower else return @sum
-  gap = tower.first.level.gap
-  var terms = copy @outline()
-  terms[gap].exponent = @exponent(gap)
-  proof filling(@outline(), gap, terms[gap].exponent.form(), terms)
-  Frozen.of(terms)
-}
-
-pub fn Ordinal.is_zero(self) -> Bool {
-  claim result == (@form() == :zero)
-
-  @sum.is_empty()
-}
-
-pub fn Ordinal.is_finite(self) -> Bool {
-  claim result == (@form() is :zero | :term(:zero, _, _))
-
-  first = @sum.first() else return true
-  @tower is none and first.exponent.is_zero()
-}
-
-// Returns true for an ordinal such as w or w^2 + w, which isn't 0 and has none just before it.
-pub fn Ordinal.is_limit(self) -> Bool {
-  claim result == forms.is_limit(@form())
-
-  proof last_term_decides_limit(@terms())
-  not @is_zero() and not @exponent(@outline().size - 1).is_zero()
 }
 
 // Returns the ordinal as a number, or none if it's infinite.

@@ -186,27 +186,3 @@ fn lead_after(start: Ordinal, lead: Ordinal, count: Nat) -> Ordinal {
 
   start.add(lead.mul(Ordinal.from_nat(copy count)))
 }
-
-// Returns the number that this ordinal ends in, which is 0 for a limit.
-fn Ordinal.finite_term(self) -> Nat {
-  claim forms.finite(result.value()) == finite_part(@form())
-
-  proof last_term_is_the_finite_part(@terms())
-  if @outline().last() is some(last) and @exponent(@outline().size - 1).is_zero() {
-    last.coefficient
-  } else {
-    Nat.zero()
-  }
-}
-
-proof fn last_term_is_the_finite_part(terms: [Term]) {
-  require is_normal(form_of(terms))
-  claim finite_part(form_of(terms))
-    == if terms.last() is some(last) and last.exponent.form() == :zero {
-      forms.finite(last.coefficient.value())
-    } else {
-      :zero
-    }
-
-  if terms.size > 0 { last_term_is_the_finite_part(terms[1..]) }
-}

@@ -1,6 +1,66 @@
-// Ties the lists of terms that the code works on to the forms that the claims speak of.
+// Looks at an ordinal's terms, and joins them into new ordinals.
 
 part of ordinals
+
+fn Ordinal.exponent(self, at: Size) -> Ordinal {
+  require at < @outline().size
+
+  if @tower is some(tower) and tower.first.level.gap == at {
+    proof filler_is_normal(@outline(), at, under(tower.popped(), form_of(@sum.value)))
+    return Ordinal { ..self, tower: tower.popped() }
+  }
+
+  @outline()[at].exponent
+}
+
+// Returns the terms of the normal form, largest first. Zero has none.
+pub fn Ordinal.terms(self) -> Frozen<List<Term>> {
+  claim form_of(result.value) == @form() and result.size == @outline().size
+  claim every at in 0..result.size {
+    result[at].exponent.form() == @exponent(at).form()
+      and result[at].coefficient == @outline()[at].coefficient
+  }
+
+  tower = @tower else return @sum
+  gap = tower.first.level.gap
+  var terms = copy @outline()
+  terms[gap].exponent = @exponent(gap)
+  proof filling(@outline(), gap, terms[gap].exponent.form(), terms)
+  Frozen.of(terms)
+}
+
+pub fn Ordinal.is_zero(self) -> Bool {
+  claim result == (@form() == :zero)
+
+  @sum.is_empty()
+}
+
+pub fn Ordinal.is_finite(self) -> Bool {
+  claim result == (@form() is :zero | :term(:zero, _, _))
+
+  first = @sum.first() else return true
+  @tower is none and first.exponent.is_zero()
+}
+
+// Returns true for an ordinal such as w or w^2 + w, which isn't 0 and has none just before it.
+pub fn Ordinal.is_limit(self) -> Bool {
+  claim result == forms.is_limit(@form())
+
+  proof last_term_decides_limit(@terms())
+  not @is_zero() and not @exponent(@outline().size - 1).is_zero()
+}
+
+// Returns the number that this ordinal ends in, which is 0 for a limit.
+fn Ordinal.finite_term(self) -> Nat {
+  claim forms.finite(result.value()) == finite_part(@form())
+
+  proof last_term_is_the_finite_part(@terms())
+  if @outline().last() is some(last) and @exponent(@outline().size - 1).is_zero() {
+    last.coefficient
+  } else {
+    Nat.zero()
+  }
+}
 
 // Returns the ordinal that has the terms of `front`, and then those of `back` from `at` on.
 fn joined(take front: List<Term>, back: Ordinal, at: Size) -> Ordinal {
@@ -13,143 +73,4 @@ fn joined(take front: List<Term>, back: Ordinal, at: Size) -> Ordinal {
   proof joining(front, terms[at..])
   front.extend(terms[at..])
   of_terms(front)
-}
-
-spec fn form_of(terms: [Term]) -> Form {
-  if terms.size == 0 { return :zero }
-  :term(terms[0].exponent.form(), terms[0].coefficient.value(), form_of(terms[1..]))
-}
-
-// The form of the terms from `at` on.
-spec fn Ordinal.tail(self, at: Int) -> Form {
-  opaque
-  if not (0 <= at <= @outline().size) { return :zero }
-  tower = @tower else return form_of(@outline()[at..])
-  gap = tower.first.level.gap
-  filled(@outline()[at..], gap - at, @exponent(gap).form())
-}
-
-spec fn Term.before(self, rest: Form) -> Form {
-  :term(@exponent.form(), @coefficient.value(), rest)
-}
-
-// Lets a loop say that the terms it has built, followed by the work that's left, are the answer.
-spec fn followed_by(terms: [Term], rest: Form) -> Form {
-  if terms.size == 0 { rest } else { terms[0].before(followed_by(terms[1..], rest)) }
-}
-
-proof fn Ordinal.split_at(self, at: Int) {
-  require 0 <= at <= @outline().size
-  claim is_normal(@tail(at)) and is_normal(@tail(at + 1)) and @tail(0) == @form()
-  claim @tail(at)
-    == if at < @outline().size {
-      :term(@exponent(at).form(), @outline()[at].coefficient.value(), @tail(at + 1))
-    } else {
-      :zero
-    }
-
-  decreases at
-
-  if at > 0 { @split_at(at - 1) }
-}
-
-proof fn Ordinal.listing(self, terms: [Term], at: Int) {
-  require form_of(terms) == @form(), 0 <= at <= terms.size, terms.size == @outline().size
-  claim form_of(terms[at..]) == @tail(at)
-  decreases at
-
-  @split_at(max(at - 1, 0))
-  if at > 0 { @listing(terms, at - 1) }
-}
-
-proof fn pushing(terms: [Term], term: Term, rest: Form) {
-  claim followed_by(terms + [term], rest) == followed_by(terms, term.before(rest))
-
-  if terms.size > 0 { pushing(terms[1..], term, rest) }
-}
-
-proof fn joining(front: [Term], back: [Term]) {
-  claim form_of(front + back) == followed_by(front, form_of(back))
-
-  if front.size > 0 { joining(front[1..], back) }
-}
-
-// What `is_normal` asks, term by term.
-spec fn are_falling(terms: [Term]) -> Bool {
-  (every term in terms { term.coefficient.value() > 0 }) and every at in 1..terms.size {
-    is_less(terms[at].exponent.form(), terms[at - 1].exponent.form())
-  }
-}
-
-proof fn falling_is_normal(terms: [Term]) {
-  require are_falling(terms)
-  claim is_normal(form_of(terms))
-
-  if terms.size > 0 { falling_is_normal(terms[1..]) }
-}
-
-pub proof fn Ordinal.counting_terms(self) {
-  claim term_count(@form()) == @terms().size
-
-  @counting(0)
-}
-
-proof fn Ordinal.counting(self, at: Int) {
-  require 0 <= at <= @outline().size
-  claim term_count(@tail(at)) == @outline().size - at and @tail(0) == @form()
-  decreases @outline().size - at
-
-  if at < @outline().size { @counting(at + 1) }
-}
-
-proof fn last_term_decides_limit(terms: [Term]) {
-  claim forms.is_limit(form_of(terms))
-    == (terms.last() is some(last) and last.exponent.form() != :zero)
-
-  if terms.size > 0 { last_term_decides_limit(terms[1..]) }
-}
-
-// Whether the two have the same terms from `start` on.
-spec fn agree_from(a: Ordinal, b: Ordinal, start: Size) -> Bool {
-  a.outline().size == b.outline().size and every at in start..a.outline().size {
-    a.exponent(at) == b.exponent(at) and a.outline()[at].coefficient == b.outline()[at].coefficient
-  }
-}
-
-proof fn form_decides_terms(a: Ordinal, b: Ordinal, at: Size, form: Form) {
-  require at <= a.outline().size, at <= b.outline().size, a.tail(at) == form, b.tail(at) == form
-  claim agree_from(a, b, at)
-
-  a.split_at(at)
-  b.split_at(at)
-  if form is :term(exponent, _, rest) {
-    a.exponent(at).split_at(0)
-    b.exponent(at).split_at(0)
-    form_decides_terms(a.exponent(at), b.exponent(at), 0, exponent)
-    terms_decide_storage(a.exponent(at), b.exponent(at))
-    a.outline()[at].coefficient.equals_by_value(b.outline()[at].coefficient)
-    form_decides_terms(a, b, at + 1, rest)
-  }
-}
-
-proof fn terms_decide_storage(a: Ordinal, b: Ordinal) {
-  require agree_from(a, b, 0)
-  claim a == b
-
-  // The exponents' ranks decide where any gap is, and the exponent there has the rest of the tower.
-  if a.tower is some(tower) {
-    gap = tower.first.level.gap
-    prove a.exponent(gap) == b.exponent(gap)
-  }
-}
-
-// Two ordinals are `==` exactly when they have the same form.
-pub proof fn Ordinal.equals_by_form(self, other: Ordinal) {
-  claim (self == other) == (@form() == other.form())
-
-  if @form() == other.form() {
-    other.split_at(0)
-    form_decides_terms(self, other, 0, @form())
-    terms_decide_storage(self, other)
-  }
 }

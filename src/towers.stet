@@ -77,17 +77,6 @@ fn Ordinal.outline(self) -> [Term] {
   if @tower is some(tower) { tower.first.level.terms } else { @sum.value }
 }
 
-fn Ordinal.exponent(self, at: Size) -> Ordinal {
-  require at < @outline().size
-
-  if @tower is some(tower) and tower.first.level.gap == at {
-    proof filler_is_normal(@outline(), at, under(tower.popped(), form_of(@sum.value)))
-    return Ordinal { ..self, tower: tower.popped() }
-  }
-
-  @outline()[at].exponent
-}
-
 fn pushed(take level: Level, tower: Frozen<Tower>?) -> Tower {
   if tower is some(Tower { first, rest: some(next) }) and first.height == next.first.height {
     block = Block { height: above(first.height), level, halves: (first, next.first) }
