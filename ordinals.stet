@@ -112,8 +112,8 @@ pub fn Ordinal.to_nat(self) -> Nat? {
   claim (result is not none) == @is_finite()
   claim if result is some(n) { @form() == forms.finite(n.value()) }
 
-  first = @outline().first() else return Nat.zero()
-  if @is_finite() { first.coefficient } else { none }
+  if @is_zero() { return Nat.zero() }
+  if @is_finite() { @coefficient(0) } else { none }
 }
 
 // Returns the ordinal as an Int, or none if it's infinite or too large for one.

@@ -35,6 +35,8 @@ fn Ordinal.quotient(self, divisor: Ordinal) -> Ordinal {
   proof divisor.split_at(0)
   proof division.quotient_is_normal(@form(), divisor.form())
   var terms = List<Term>()
+
+  // Each term goes into the quotient or the remainder, so listing them all wastes nothing.
   for at, term in @terms() {
     invariant quotient_of(@form(), divisor.form())
       == followed_by(terms, quotient_of(@tail(at), divisor.form()))
@@ -59,13 +61,13 @@ fn Ordinal.quotient(self, divisor: Ordinal) -> Ordinal {
 
 // Returns how often the divisor fits in the terms from `at` on, which begin with its exponent.
 fn Ordinal.finite_quotient(self, at: Size, divisor: Ordinal) -> Ordinal {
-  require at < @outline().size, not divisor.is_zero()
+  require at < @term_count(), not divisor.is_zero()
   proved require @exponent(at).form() == divisor.exponent(0).form()
   claim result.form() == quotient_of(@tail(at), divisor.form())
 
   proof @split_at(at)
   proof divisor.split_at(0)
-  copies = @outline()[at].coefficient.div_rem(divisor.outline()[0].coefficient) else never
+  copies = @coefficient(at).div_rem(divisor.coefficient(0)) else never
 
   // If the first terms divide exactly, the last copy only fits if its smaller terms do.
   if copies.remainder.is_zero() and joined([], self, at + 1).is_less_than(joined([], divisor, 1)) {

@@ -96,14 +96,14 @@ fn Term.room_after(self, room: Natural) -> Natural? {
 
     sum = pending.pop() else return spare
     proof sum.split_at(0)
-    for at, term in sum.outline() {
+    for at in 0..sum.term_count() {
       invariant spare - pending.sum(other => length(other.form())) - length(sum.tail(at))
         == room - needed
 
       proof sum.split_at(at)
-      spare -= 1 + term.coefficient.bit_length() / 64
-      if spare < 0 { return none }
       pending.push(sum.exponent(at))
+      spare -= 1 + sum.coefficient(at).bit_length() / 64
+      if spare < 0 { return none }
     }
   }
 

@@ -47,7 +47,7 @@ pub fn Ordinal.natural_product(self, other: Ordinal) -> Ordinal {
   claim result.form() == multiplied(@form(), other.form())
 
   proof natural_products.multiplied_is_commutative(@form(), other.form())
-  if @outline().size <= other.outline().size {
+  if @term_count() <= other.term_count() {
     other.times_terms(@terms())
   } else {
     @times_terms(other.terms())

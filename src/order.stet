@@ -9,9 +9,8 @@ pub fn Ordinal.compare(self, other: Ordinal) -> Int {
   decreases @rank
 
   // Recursion is several times faster, and without towers it goes no deeper than the rank.
-  if @tower is not none or other.tower is not none { return compare_deep(self, other) }
-  ours = @sum.value
-  theirs = other.sum.value
+  ours = @shallow_terms() else return compare_deep(self, other)
+  theirs = other.shallow_terms() else return compare_deep(self, other)
   for at in 0..min(ours.size, theirs.size) {
     invariant order_of(@form(), other.form()) == order_of(@tail(at), other.tail(at))
 
@@ -34,7 +33,7 @@ pub fn Ordinal.is_less_than(self, other: Ordinal) -> Bool {
 
 // Two sums, whose terms from `at` on are still to be compared.
 type Comparison { ours: Ordinal, theirs: Ordinal, at: Size }
-  claim @at <= @ours.outline().size and @at <= @theirs.outline().size
+  claim @at <= @ours.term_count() and @at <= @theirs.term_count()
 
 // The first comparison that isn't a tie decides, or else `answer` does. This isn't a List, since
 // one could fill up, and then a caller's proof couldn't rely on `compare` to return.
@@ -57,14 +56,14 @@ fn compare_deep(a: Ordinal, b: Ordinal) -> Int {
 
     proof ours.split_at(at)
     proof theirs.split_at(at)
-    if at == ours.outline().size or at == theirs.outline().size {
-      by_size = (ours.outline().size - theirs.outline().size).sign()
+    if at == ours.term_count() or at == theirs.term_count() {
+      by_size = (ours.term_count() - theirs.term_count()).sign()
       if by_size != 0 { return by_size }
       pending = later
       continue
     }
 
-    by_coefficient = ours.outline()[at].coefficient.compare(theirs.outline()[at].coefficient)
+    by_coefficient = ours.coefficient(at).compare(theirs.coefficient(at))
 
     // If the coefficients differ, only these terms' exponents can overrule them.
     rest: Comparisons = if by_coefficient == 0 {

@@ -99,7 +99,7 @@ fn Ordinal.terms_per_factor(self) -> Size {
   claim result == sizes.growth(@form())
 
   proof @counting_terms()
-  if @is_limit() { 0 } else { @outline().size - 1 }
+  if @is_limit() { 0 } else { @term_count() - 1 }
 }
 
 // This infinite ordinal to the power w*omegas is w^start. Returns that `start`.

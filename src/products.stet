@@ -16,7 +16,7 @@ pub fn Ordinal.mul(self, other: Ordinal) -> Ordinal {
 
     proof other.split_at(at)
     if term.exponent.is_zero() {
-      scaled = Term { exponent: lead, coefficient: @outline()[0].coefficient.mul(term.coefficient) }
+      scaled = Term { exponent: lead, coefficient: @coefficient(0).mul(term.coefficient) }
       proof pushing(terms, scaled, @tail(1))
       terms.push(scaled)
       return joined(terms, self, 1)

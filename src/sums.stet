@@ -11,7 +11,9 @@ pub fn Ordinal.add(self, other: Ordinal) -> Ordinal {
   proof other.split_at(0)
   proof sums.plus_is_normal(@form(), other.form())
   var terms = List<Term>()
-  for at, term in @outline() {
+
+  // Terms that are below the other's first are absorbed, so they're never listed or visited.
+  for at in 0..@term_count() {
     invariant plus(@form(), other.form()) == followed_by(terms, plus(@tail(at), other.form()))
 
     proof @split_at(at)
@@ -19,13 +21,13 @@ pub fn Ordinal.add(self, other: Ordinal) -> Ordinal {
     order = exponent.compare(lead)
     if order < 0 { return joined(terms, other, 0) }
     if order == 0 {
-      merged = Term { exponent, coefficient: term.coefficient.add(other.outline()[0].coefficient) }
+      merged = Term { exponent, coefficient: @coefficient(at).add(other.coefficient(0)) }
       proof pushing(terms, merged, other.tail(1))
       terms.push(merged)
       return joined(terms, other, 1)
     }
 
-    kept = Term { exponent, coefficient: term.coefficient }
+    kept = Term { exponent, coefficient: @coefficient(at) }
     proof pushing(terms, kept, plus(@tail(at + 1), other.form()))
     terms.push(kept)
   }
@@ -41,17 +43,18 @@ pub fn Ordinal.checked_sub(self, start: Ordinal) -> Ordinal? {
 
   if @is_less_than(start) { return none }
   proof sums.plus_undoes_minus(@form(), start.form())
-  taken = start.outline()
-  for at, term in @outline() {
-    invariant at <= taken.size and not is_less(@tail(at), start.tail(at))
+  for at in 0..@term_count() {
+    invariant at <= start.term_count() and not is_less(@tail(at), start.tail(at))
     invariant minus(@form(), start.form()) == minus(@tail(at), start.tail(at))
 
     proof @split_at(at)
     proof start.split_at(at)
     exponent = @exponent(at)
-    if at == taken.size or exponent.compare(start.exponent(at)) != 0 { return joined([], self, at) }
+    if at == start.term_count() or exponent.compare(start.exponent(at)) != 0 {
+      return joined([], self, at)
+    }
 
-    coefficient = term.coefficient.checked_sub(taken[at].coefficient) else never
+    coefficient = @coefficient(at).checked_sub(start.coefficient(at)) else never
     if not coefficient.is_zero() {
       return joined([Term { exponent, coefficient }], self, at + 1)
     }

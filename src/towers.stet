@@ -70,10 +70,9 @@ fn find_gap(terms: [Term]) -> (Size, Size?) {
   (rank, if rank >= min_tower_rank and first == last { some(first) } else { none })
 }
 
-// The terms as they're stored, which cost nothing to get. The coefficients are right, but one
-// exponent may be missing, so ask `exponent` for those. Use these two unless you need every term,
-// since `terms` copies them all if there's a tower.
-fn Ordinal.outline(self) -> [Term] {
+// The terms as they're stored. If there's a tower, one of them has 0 in place of its exponent, so
+// only src/terms.stet and its proofs may use this.
+fn Ordinal.terms_with_gap(self) -> [Term] {
   if @tower is some(tower) { tower.first.level.terms } else { @sum.value }
 }
 

@@ -33,10 +33,10 @@ fn write_term(edit out: Text, edit pending: List<Unwritten>, sum: Ordinal, at: S
   claim steps_of(pending) < whole.steps() + steps_of(old pending)
 
   if at == 0 and sum.is_zero() { out.add("0") }
-  if at >= sum.outline().size { return }
+  if at >= sum.term_count() { return }
   proof sum.split_at(at)
   exponent = sum.exponent(at)
-  coefficient = sum.outline()[at].coefficient
+  coefficient = sum.coefficient(at)
   if at > 0 { out.add(" + ") }
   pending.push(:terms(sum, at + 1))
   if is_bare(exponent) {
@@ -54,8 +54,9 @@ fn is_bare(exponent: Ordinal) -> Bool {
   claim result == writing.is_bare(exponent.form())
 
   if exponent.is_finite() { return true }
-  [term] = exponent.outline() else return false
-  term.coefficient.to_u64() == 1 and exponent.exponent(0).to_int() == 1
+  exponent.term_count() == 1
+    and exponent.coefficient(0).to_u64() == 1
+    and exponent.exponent(0).to_int() == 1
 }
 
 fn write_bare_term(edit out: Text, exponent: Ordinal, coefficient: Nat) {

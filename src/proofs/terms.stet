@@ -10,10 +10,10 @@ spec fn form_of(terms: [Term]) -> Form {
 // The form of the terms from `at` on.
 spec fn Ordinal.tail(self, at: Int) -> Form {
   opaque
-  if not (0 <= at <= @outline().size) { return :zero }
-  tower = @tower else return form_of(@outline()[at..])
+  if not (0 <= at <= @term_count()) { return :zero }
+  tower = @tower else return form_of(@terms_with_gap()[at..])
   gap = tower.first.level.gap
-  filled(@outline()[at..], gap - at, @exponent(gap).form())
+  filled(@terms_with_gap()[at..], gap - at, @exponent(gap).form())
 }
 
 spec fn Term.before(self, rest: Form) -> Form {
@@ -26,11 +26,11 @@ spec fn followed_by(terms: [Term], rest: Form) -> Form {
 }
 
 proof fn Ordinal.split_at(self, at: Int) {
-  require 0 <= at <= @outline().size
+  require 0 <= at <= @term_count()
   claim is_normal(@tail(at)) and is_normal(@tail(at + 1)) and @tail(0) == @form()
   claim @tail(at)
-    == if at < @outline().size {
-      :term(@exponent(at).form(), @outline()[at].coefficient.value(), @tail(at + 1))
+    == if at < @term_count() {
+      :term(@exponent(at).form(), @coefficient(at).value(), @tail(at + 1))
     } else {
       :zero
     }
@@ -41,7 +41,7 @@ proof fn Ordinal.split_at(self, at: Int) {
 }
 
 proof fn Ordinal.listing(self, terms: [Term], at: Int) {
-  require form_of(terms) == @form(), 0 <= at <= terms.size, terms.size == @outline().size
+  require form_of(terms) == @form(), 0 <= at <= terms.size, terms.size == @term_count()
   claim form_of(terms[at..]) == @tail(at)
   decreases at
 
@@ -82,11 +82,11 @@ pub proof fn Ordinal.counting_terms(self) {
 }
 
 proof fn Ordinal.counting(self, at: Int) {
-  require 0 <= at <= @outline().size
-  claim term_count(@tail(at)) == @outline().size - at and @tail(0) == @form()
-  decreases @outline().size - at
+  require 0 <= at <= @term_count()
+  claim term_count(@tail(at)) == @term_count() - at and @tail(0) == @form()
+  decreases @term_count() - at
 
-  if at < @outline().size { @counting(at + 1) }
+  if at < @term_count() { @counting(at + 1) }
 }
 
 proof fn last_term_decides_limit(terms: [Term]) {
@@ -110,13 +110,13 @@ proof fn last_term_is_the_finite_part(terms: [Term]) {
 
 // Whether the two have the same terms from `start` on.
 spec fn agree_from(a: Ordinal, b: Ordinal, start: Size) -> Bool {
-  a.outline().size == b.outline().size and every at in start..a.outline().size {
-    a.exponent(at) == b.exponent(at) and a.outline()[at].coefficient == b.outline()[at].coefficient
+  a.term_count() == b.term_count() and every at in start..a.term_count() {
+    a.exponent(at) == b.exponent(at) and a.coefficient(at) == b.coefficient(at)
   }
 }
 
 proof fn form_decides_terms(a: Ordinal, b: Ordinal, at: Size, form: Form) {
-  require at <= a.outline().size, at <= b.outline().size, a.tail(at) == form, b.tail(at) == form
+  require at <= a.term_count(), at <= b.term_count(), a.tail(at) == form, b.tail(at) == form
   claim agree_from(a, b, at)
 
   a.split_at(at)
@@ -126,7 +126,7 @@ proof fn form_decides_terms(a: Ordinal, b: Ordinal, at: Size, form: Form) {
     b.exponent(at).split_at(0)
     form_decides_terms(a.exponent(at), b.exponent(at), 0, exponent)
     terms_decide_storage(a.exponent(at), b.exponent(at))
-    a.outline()[at].coefficient.equals_by_value(b.outline()[at].coefficient)
+    a.coefficient(at).equals_by_value(b.coefficient(at))
     form_decides_terms(a, b, at + 1, rest)
   }
 }

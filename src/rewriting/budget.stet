@@ -89,10 +89,10 @@ fn Budget.price(self, earlier: Cost, ordinal: Ordinal, built: Built) -> Cost fai
     is_held = built_in_sum is not :nothing
     if is_held { words += words_per_term }
     @check_affordable(steps, words)
-    for at, term in sum.outline() {
+    for at in 0..sum.term_count() {
       invariant steps <= 1 << 56 and words <= 1 << 56
 
-      limbs = term.coefficient.bit_length() / 64
+      limbs = sum.coefficient(at).bit_length() / 64
       steps += steps_per_term + limbs
       if is_held { words += words_per_term + limbs * held_words_per_limb }
       @check_affordable(steps, words)
