@@ -16,7 +16,7 @@ part src/division
 part src/powers, src/drafts
 part src/natural
 part src/measures
-part src/rewriting/expressions
+part src/rewriting/scanning, src/rewriting/expressions
 part src/rewriting/polynomials, src/rewriting/budget
 part src/rewriting/formulas, src/rewriting/rising, src/rewriting/measure, src/rewriting/measuring
 part src/rewriting/rules

@@ -26,8 +26,6 @@ NotAName is Shown {
   }
 }
 
-const name_characters = ascii_set_where(c => c is 'a'..='z' | 'A'..='Z' | '0'..='9' | '_')
-
 pub fn Expression.new(label: Str, take children: List<Expression> = []) -> Expression
     fails NotAName {
   if not is_name(label) { fail NotAName { label } }
@@ -35,13 +33,13 @@ pub fn Expression.new(label: Str, take children: List<Expression> = []) -> Expre
 }
 
 fn labeled(take label: Text, take children: List<Expression>) -> Expression {
-  var height: Size = 0
-  for child in children { height = max(height, above(child.height)) }
+  height = height_over(children)
   Expression { label, children: Frozen.of(children), height }
 }
 
-fn is_name(text: Str) -> Bool {
-  text.get(0) is some(first) and first.is_letter() and text.bytes.all(c => name_characters.has(c))
+fn height_over(children: [Expression]) -> Size {
+  tallest = children.max_by(child => child.height) else return 0
+  Size.of(tallest.height + 1) else panic("each level takes memory, so no height reaches 2^56")
 }
 
 pub Expression is Shown {
@@ -106,17 +104,4 @@ fn read_expression(
       finished = labeled(parent.label, parent.children)
     }
   }
-}
-
-fn read_name(edit input: scan.Scanner, if_missing: Str) -> Text fails ParseError {
-  start = token_start(edit input)
-  name = input.eat_while(name_characters)
-  if not is_name(name) { fail input.error_at(start, if_missing) }
-  name
-}
-
-// Skips spaces, and returns the offset of what follows them.
-fn token_start(edit input: scan.Scanner) -> Size {
-  _ = input.skip_to_token()
-  input.offset()
 }

@@ -120,7 +120,10 @@ fn read_factor(edit input: scan.Scanner, children: Map<Text, Size>) -> Part fail
   start = token_start(edit input)
   if input.eat("[") {
     inside = input.offset()
-    constant = parse(input.eat_until(']')) catch problem { fail moved(problem, input, inside) }
+    constant = parse(input.eat_until(']')) catch problem {
+      fail placed_in_whole(problem, input, inside)
+    }
+
     input.expect_token("]")
     return :constant(constant)
   }

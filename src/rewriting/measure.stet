@@ -40,25 +40,6 @@ pub fn parse_measure(text: Str, max_work: Size = default_max_work) -> Measure
   Measure { formulas, floor }
 }
 
-// Has `read` consume each line that isn't blank. A failure gets its position in the whole text.
-fn read_lines(text: Str, read: fn(edit scan.Scanner) fails ParseError) fails ParseError {
-  var whole = scan.new(text)
-  while whole.skip_to_token() is not none {
-    start = whole.offset()
-    var line = scan.new(whole.eat_until('\n').trim_suffix("\r"))
-    read(edit line) catch problem { fail moved(problem, whole, start) }
-    if line.skip_to_token() is not none {
-      fail whole.error_at(start + line.offset(), "expected the end of the line")
-    }
-  }
-}
-
-// Takes a problem in the piece of `whole` that begins at `start`, and gives it its position there.
-fn moved(problem: ParseError, whole: scan.Scanner, start: Size) -> ParseError {
-  offset = Size.of(start + problem.offset) else panic("a problem lies inside its text")
-  whole.error_at(offset, problem.message)
-}
-
 fn read_definition(edit input: scan.Scanner, edit formulas: Map<Text, Formula>) fails ParseError {
   start = token_start(edit input)
   label = read_name(edit input, "expected a label")

@@ -24,13 +24,11 @@ fn read_rule(edit input: scan.Scanner) -> Rule fails ParseError {
   Rule { left, right, variables: variables.keys() }
 }
 
-// Reads a variable if one comes next. A new one gets the next number.
+// Reads a variable if one comes next. No space may follow its `?`. A new one gets the next number.
 fn read_variable(edit input: scan.Scanner, edit numbers: Map<Text, Size>) -> Expression?
     fails ParseError {
   if not input.eat_token("?") { return none }
-  start = input.offset()
-  name = input.eat_while(name_characters)
-  if not is_name(name) { fail input.error_at(start, "expected a variable's name") }
+  name = read_adjacent_name(edit input, "expected a variable's name")
   label = "?{name}"
   variable = numbers.get_or_insert(label, numbers.size)
   Expression { label, children: Frozen.of([]), variable }
