@@ -15,7 +15,7 @@ part src/products
 part src/division
 part src/powers, src/drafts
 part src/natural
-part src/measures
+part src/tuples, src/bags
 part src/rewriting/scanning, src/rewriting/expressions
 part src/rewriting/polynomials, src/rewriting/budget
 part src/rewriting/formulas, src/rewriting/rising, src/rewriting/measure, src/rewriting/measuring
@@ -26,10 +26,10 @@ part src/rewriting/proofs/measuring, src/rewriting/proofs/rules
 import big { Nat }
 import scan
 import system
+import ./theory/bags { bag_form }
 import ./theory/differences { signed_order }
 import ./theory/division { quotient_of }
 import ./theory/forms { is_less, is_normal, is_signed, order_of }
-import ./theory/measures { bag_form, ordinal_tuple_form, tuple_form }
 import ./theory/natural { merged }
 import ./theory/natural_products { is_at_most, multiplied, scaled_by }
 import ./theory/points { Point, origin }
@@ -40,6 +40,7 @@ import ./theory/reading {
 }
 import ./theory/sizes { is_too_large, length, term_count }
 import ./theory/sums { minus, plus }
+import ./theory/tuples { ordinal_tuple_form, tuple_form }
 import ./theory/writing { written, written_rest }
 
 // An ordinal as mathematics, which only claims can use.
@@ -67,6 +68,8 @@ Ordinal is Equal
 
 // The form that this ordinal stands for.
 pub spec fn Ordinal.form(self) -> Form { under(@tower, form_of(@sum.value)) }
+
+pub spec fn forms_of(items: [Ordinal]) -> [Form] { items.map(item => item.form()) }
 
 pub fn Ordinal.zero() -> Ordinal {
   claim result.form() == :zero

@@ -6,9 +6,9 @@ import ./ordinals {
   Expression, Measure, Ordinal, Rule, Tree, check_descent, forms_of, from_bag, from_ordinal_tuple,
   from_tree, from_tuple,
 }
+import ./theory/bags
+import ./theory/definitions { precedes }
 import ./theory/forms
-import ./theory/limits { precedes }
-import ./theory/measures
 import ./theory/natural
 import ./theory/natural_products
 import ./theory/powers
@@ -17,6 +17,7 @@ import ./theory/reading
 import ./theory/shapes
 import ./theory/sizes { is_too_large }
 import ./theory/sums
+import ./theory/tuples
 import ./theory/writing { written }
 
 // Equal ordinals look the same, and different ones don't.
@@ -270,16 +271,16 @@ pub fn zero_and_one_never_grow(b: Ordinal) -> Bool {
 pub fn adding_one_gives_the_next(a: Ordinal, b: Ordinal) -> Bool {
   claim result
 
-  proof limits.nothing_comes_before_next(a.form(), b.form())
+  proof definitions.nothing_comes_before_next(a.form(), b.form())
   next = a.add(Ordinal.one())
   a.is_less_than(next) and not next.is_limit() and (not a.is_less_than(b) or next.compare(b) <= 0)
 }
 
 pub proof fn only_zero_and_limits_follow_nothing(a: Ordinal) {
   require not a.is_zero(), not a.is_limit()
-  claim any b: forms.Form { forms.is_normal(b) and limits.next(b) == a.form() }
+  claim any b: forms.Form { forms.is_normal(b) and definitions.next(b) == a.form() }
 
-  limits.has_previous(a.form())
+  definitions.has_previous(a.form())
 }
 
 // Whatever is below the answer at a limit is passed on the way to that limit.
@@ -289,7 +290,7 @@ pub proof fn sums_are_continuous(a: Ordinal, limit: Ordinal, c: Ordinal) {
     precedes(b, limit.form()) and forms.is_less(c.form(), sums.plus(a.form(), b))
   }
 
-  limits.plus_is_continuous(a.form(), limit.form(), c.form())
+  definitions.plus_is_continuous(a.form(), limit.form(), c.form())
 }
 
 pub proof fn products_are_continuous(a: Ordinal, limit: Ordinal, c: Ordinal) {
@@ -298,7 +299,7 @@ pub proof fn products_are_continuous(a: Ordinal, limit: Ordinal, c: Ordinal) {
     precedes(b, limit.form()) and forms.is_less(c.form(), products.times(a.form(), b))
   }
 
-  limits.times_is_continuous(a.form(), limit.form(), c.form())
+  definitions.times_is_continuous(a.form(), limit.form(), c.form())
 }
 
 pub proof fn powers_are_continuous(a: Ordinal, limit: Ordinal, c: Ordinal, max_size: Size) {
@@ -307,7 +308,7 @@ pub proof fn powers_are_continuous(a: Ordinal, limit: Ordinal, c: Ordinal, max_s
     precedes(b, limit.form()) and forms.is_less(c.form(), powers.raised(a.form(), b))
   }
 
-  limits.raised_is_continuous(a.form(), limit.form(), c.form())
+  definitions.raised_is_continuous(a.form(), limit.form(), c.form())
 }
 
 pub fn natural_sum_ignores_order(a: Ordinal, b: Ordinal, c: Ordinal) -> Bool {
@@ -375,19 +376,19 @@ pub fn tuples_keep_order(a: [Int], b: [Int], at: Size) -> Bool {
   claim if succeeds { result }
   claim fails == (a.any(part => part < 0) or b.any(part => part < 0))
 
-  proof measures.first_difference_decides(a, b, at)
+  proof tuples.first_difference_decides(a, b, at)
   from_tuple(a).is_less_than(from_tuple(b))
 }
 
 // A tuple's ordinal falls, stays level or rises exactly when the tuple does.
 pub fn tuples_compare_exactly(a: [Int], b: [Int]) -> Int {
   require a.size == b.size, a.all(part => part >= 0), b.all(part => part >= 0)
-  claim succeeds and (result < 0) == measures.is_smaller_tuple(a, b)
+  claim succeeds and (result < 0) == tuples.is_smaller_tuple(a, b)
   claim succeeds and (result == 0) == (a == b)
-  claim succeeds and (result > 0) == measures.is_smaller_tuple(b, a)
+  claim succeeds and (result > 0) == tuples.is_smaller_tuple(b, a)
 
-  proof measures.tuple_order_is_exact(a, b)
-  proof measures.tuple_order_is_exact(b, a)
+  proof tuples.tuple_order_is_exact(a, b)
+  proof tuples.tuple_order_is_exact(b, a)
   compared(from_tuple(a), from_tuple(b))
 }
 
@@ -404,7 +405,7 @@ pub fn numbers_and_ordinals_make_the_same_tuple(numbers: [Int]) -> Bool {
   claim succeeds and result
 
   parts = numbers.map(number => Ordinal.from_int(number))
-  proof measures.numbers_agree(numbers, forms_of(parts))
+  proof tuples.numbers_agree(numbers, forms_of(parts))
   are_equal(from_ordinal_tuple(parts), from_tuple(numbers))
 }
 
@@ -412,25 +413,25 @@ pub fn numbers_and_ordinals_make_the_same_tuple(numbers: [Int]) -> Bool {
 pub fn ordinal_tuples_compare_exactly(a: [Ordinal], b: [Ordinal]) -> Int {
   require a.size == b.size
   claim if succeeds {
-    (result < 0) == measures.is_smaller_ordinal_tuple(forms_of(a), forms_of(b))
+    (result < 0) == tuples.is_smaller_ordinal_tuple(forms_of(a), forms_of(b))
       and (result == 0) == (forms_of(a) == forms_of(b))
-      and (result > 0) == measures.is_smaller_ordinal_tuple(forms_of(b), forms_of(a))
+      and (result > 0) == tuples.is_smaller_ordinal_tuple(forms_of(b), forms_of(a))
   }
 
   claim succeeds == every at in 1..a.size { a[at].is_finite() and b[at].is_finite() }
 
   order = compared(from_ordinal_tuple(a), from_ordinal_tuple(b))
-  proof measures.ordinal_tuple_order_is_exact(forms_of(a), forms_of(b))
-  proof measures.ordinal_tuple_order_is_exact(forms_of(b), forms_of(a))
+  proof tuples.ordinal_tuple_order_is_exact(forms_of(a), forms_of(b))
+  proof tuples.ordinal_tuple_order_is_exact(forms_of(b), forms_of(a))
   order
 }
 
 // A bag's ordinal falls or rises exactly when the bag does, in the multiset order.
 pub fn bags_compare_exactly(a: [Ordinal], b: [Ordinal]) -> Int {
-  claim (result < 0) == measures.is_smaller_bag(forms_of(a), forms_of(b))
-  claim (result > 0) == measures.is_smaller_bag(forms_of(b), forms_of(a))
+  claim (result < 0) == bags.is_smaller_bag(forms_of(a), forms_of(b))
+  claim (result > 0) == bags.is_smaller_bag(forms_of(b), forms_of(a))
 
-  proof measures.bag_order_is_exact(forms_of(a), forms_of(b))
+  proof bags.bag_order_is_exact(forms_of(a), forms_of(b))
   compared(from_bag(a), from_bag(b))
 }
 
@@ -438,7 +439,7 @@ pub fn bags_compare_exactly(a: [Ordinal], b: [Ordinal]) -> Int {
 pub fn bags_ignore_only_order(a: [Ordinal], b: [Ordinal]) -> Bool {
   claim result == is_permutation(forms_of(a), forms_of(b))
 
-  proof measures.bag_ignores_order(forms_of(a), forms_of(b))
+  proof bags.bag_ignores_order(forms_of(a), forms_of(b))
   are_equal(from_bag(a), from_bag(b))
 }
 
@@ -450,7 +451,7 @@ pub fn replacing_an_item_lowers_a_bag(
   proved require every other in smaller { forms.is_less(other.form(), item.form()) }
   claim result
 
-  proof measures.replacing_lowers(forms_of(others), item.form(), forms_of(smaller), [])
+  proof bags.replacing_lowers(forms_of(others), item.form(), forms_of(smaller), [])
   after = others + smaller
   before = others + [item]
   from_bag(after).is_less_than(from_bag(before))

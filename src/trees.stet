@@ -67,7 +67,7 @@ pub proof fn tree_is_normal(tree: Tree) {
 
   prove every child in tree.children { is_normal(tree_form(child)) } by { tree_is_normal(child) }
 
-  measures.bag_counts(tree.children.map(child => tree_form(child)))
+  bags.bag_counts(tree.children.map(child => tree_form(child)))
 }
 
 pub proof fn pruning_lowers(after: Tree, before: Tree) {
@@ -86,6 +86,6 @@ pub proof fn pruning_lowers(after: Tree, before: Tree) {
     }
 
     prove new[..at] == was[..at] and new[end..] == was[at + 1..]
-    measures.replacing_lowers(new[..at], was[at], new[at..end], new[end..])
+    bags.replacing_lowers(new[..at], was[at], new[at..end], new[end..])
   }
 }

@@ -7,7 +7,7 @@ if ! command -v node > /dev/null; then
   exit 0
 fi
 
-for file in tests/stack.tests tests/limits.tests; do
+for file in tests/stack.tests tests/default_limits.tests; do
   stet test "$file" --js
   stet test "$file" --wasm
 done

@@ -3,7 +3,7 @@ import ordinals {
   from_tuple, parse,
 }
 import ./model { Plain, plain }
-import ./samples { LargeSample, Sample }
+import ./samples { Digit, LargeSample, Sample }
 
 fn tuple(parts: [Str]) -> Ordinal { from_ordinal_tuple(parts.map(part => parse(part))) }
 
@@ -62,8 +62,6 @@ test "the first infinite part after the first is named" {
   expect "{InfinitePart { index: 2, value: parse("w + 1") }}"
     == "the tuple's part at index 2 is w + 1, but only the first may be infinite"
 }
-
-type Digit = Int where 0 <= it <= 2
 
 test "a tuple agrees with the model's sums and products" (first: Sample, later: List<Digit>) {
   parts = [first.ordinal()] + later.map(n => Ordinal.from_int(n))

@@ -3,6 +3,9 @@
 import big { Nat }
 import ordinals { Ordinal, parse }
 
+// There are so few of these that generated lists of them often tie.
+pub type Digit = Int where 0 <= it <= 2
+
 // Every ordinal whose coefficients are at most 2, and whose exponents are 0, 1, w or w + 1.
 pub fn small_world() -> List<Ordinal> {
   List.filled_by(81, n => {

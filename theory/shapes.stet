@@ -2,7 +2,7 @@
 
 import ../ordinals { Tree, tree_form }
 import ./forms { Form, is_less, is_normal }
-import ./measures { has_fewer_at, is_smaller_bag }
+import ./bags { has_fewer_at, is_smaller_bag }
 
 // Whether the two have as many children of each shape, in any order.
 pub spec fn is_same_shape(a: Tree, b: Tree) -> Bool {
@@ -51,7 +51,7 @@ pub proof fn shape_decides_form(a: Tree, b: Tree) {
   ours = tree_forms(a.children)
   theirs = tree_forms(b.children)
   children_are_normal(a)
-  measures.bag_ignores_order(ours, theirs)
+  bags.bag_ignores_order(ours, theirs)
   both = a.children + b.children
   prove every child in both {
     copies(a.children, child) == ours.count_of(tree_form(child))
@@ -86,7 +86,7 @@ pub proof fn tree_order_is_exact(a: Tree, b: Tree) {
   theirs = tree_forms(b.children)
   children_are_normal(a)
   children_are_normal(b)
-  measures.bag_order_is_exact(ours, theirs)
+  bags.bag_order_is_exact(ours, theirs)
   both = a.children + b.children
   prove every child in both {
     copies(a.children, child) == ours.count_of(tree_form(child))

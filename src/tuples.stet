@@ -1,4 +1,4 @@
-// Turns a process's state into an ordinal that falls when the state does.
+// Turns a tuple into an ordinal that falls when the tuple does.
 
 part of ordinals
 
@@ -65,13 +65,13 @@ pub fn from_ordinal_tuple(parts: [Ordinal]) -> Ordinal fails InfinitePart {
   // Each later part is one term. Adding them one at a time would take n^2 steps.
   var terms = List<Term>()
   for index in 1..parts.size {
-    invariant if measures.are_finite(all[index..]) {
-      measures.are_finite(all[1..])
+    invariant if tuples.are_finite(all[index..]) {
+      tuples.are_finite(all[1..])
         and ordinal_tuple_form(all[1..]) == followed_by(terms, ordinal_tuple_form(all[index..]))
     }
 
     coefficient = parts[index].to_nat() else fail InfinitePart { index, value: parts[index] }
-    proof measures.finite_parts_are_terms(all[index..])
+    proof tuples.finite_parts_are_terms(all[index..])
     if coefficient.is_zero() { continue }
     term = Term { exponent: Ordinal.from_int(parts.size - 1 - index), coefficient }
     proof pushing(terms, term, ordinal_tuple_form(all[index + 1..]))
@@ -79,23 +79,6 @@ pub fn from_ordinal_tuple(parts: [Ordinal]) -> Ordinal fails InfinitePart {
   }
 
   proof joining(terms, [])
-  proof measures.finite_parts_are_terms(all[1..])
+  proof tuples.finite_parts_are_terms(all[1..])
   Ordinal.omega_to(Ordinal.from_int(parts.size - 1)).mul(first).add(of_terms(terms))
 }
-
-// Returns the natural sum of w^item for each item. Their order doesn't matter, and it falls when an
-// item is removed, or is replaced by any number of smaller ones.
-pub fn from_bag(items: [Ordinal]) -> Ordinal {
-  claim result.form() == bag_form(forms_of(items))
-  decreases items.size
-
-  if items.is_empty() { return Ordinal.zero() }
-  if items.size == 1 { return Ordinal.omega_to(items[0]) }
-
-  // Merging halves takes n log n steps, where adding one item at a time would take n^2.
-  middle = items.size / 2
-  proof measures.bags_merge(forms_of(items[..middle]), forms_of(items[middle..]))
-  from_bag(items[..middle]).natural_sum(from_bag(items[middle..]))
-}
-
-pub spec fn forms_of(items: [Ordinal]) -> [Form] { items.map(item => item.form()) }
