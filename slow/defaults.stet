@@ -2,6 +2,7 @@
 // and with a name it makes that call, so that slow/defaults.sh can measure each by itself.
 
 import ordinals { TooLarge, TooMuchWork, parse, parse_measure, parse_rules }
+import /test/helpers/inputs { nested, squared }
 
 type Job =
   | deep_sums
@@ -19,10 +20,6 @@ type Job =
 
 data UnknownJob { name: Text }
 
-fn nested(opening: Str, inner: Str, levels: Size) -> Text {
-  opening.repeat(levels) + inner + ")".repeat(levels)
-}
-
 fn check(leaf: Str, formula: Str, left: Str) {
   measure = parse_measure("one = 1\nsq(x) = x*x\nmul(x, y) = x*y\na = {leaf}\nf(x) = {formula}")
   measure.check_rules(parse_rules("{left} -> one"))
@@ -32,8 +29,7 @@ fn Job.run(self) {
   tower = "w^".repeat(100_000) + "2"
   long = "9".repeat(50_000)
   wide = List.filled_by(16, n => "[w^{1 << n} + 1]").join("*")
-  polynomial =
-    "mul({nested("sq(", "?x", 5)}, mul({nested("sq(", "?y", 5)}, {nested("sq(", "?z", 5)}))"
+  polynomial = "mul({squared("?x", 5)}, mul({squared("?y", 5)}, {squared("?z", 5)}))"
   chain = "x" + "*3".repeat(1000)
   match self {
     :deep_sums => check("[{tower}]", "x + x", nested("f(", "a", 1000))

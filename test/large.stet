@@ -3,19 +3,13 @@
 import bytes
 import json
 import ordinals {
-  Ordinal, Tree, check_descent, from_bag, from_ordinal_tuple, from_tree, from_tuple, parse,
+  Ordinal, check_descent, from_bag, from_ordinal_tuple, from_tree, from_tuple, parse,
 }
+import ./helpers/inputs { chain }
+import ./helpers/timing { timed }
 
 const width = 200_000
 const height = 100_000
-
-data WrongAnswer { job: Text }
-
-fn timed<E>(job: Str, is_right: fn() -> Bool fails E) {
-  start = Clock.monotonic()
-  if not is_right() { fail WrongAnswer { job } }
-  Console.print("{job}: {(Clock.monotonic() - start).ms()} ms")
-}
 
 fn try_wide() {
   // Every coefficient is 1, so this is also (w + 1)^(width - 1).
@@ -40,9 +34,7 @@ fn try_wide() {
 }
 
 fn try_deep() {
-  var chain = Tree {}
-  for _ in 0..height { chain = Tree { children: [chain] } }
-  tower = from_tree(chain)
+  tower = from_tree(chain(height))
   timed("deep comparison", () => tower.is_less_than(Ordinal.omega_to(tower)))
   timed("deep written form", () => parse("{tower}") == tower)
   timed("deep JSON", () => json.try_decode<Ordinal>(json.encode(tower)) == tower)
@@ -52,9 +44,8 @@ fn try_deep() {
 }
 
 fn try_deep_tree() {
-  var chain = Tree {}
-  for _ in 0..1_000_000 { chain = Tree { children: [chain] } }
-  timed("deep tree", () => "{from_tree(chain)}".size == 3_999_991)
+  tree = chain(1_000_000)
+  timed("deep tree", () => "{from_tree(tree)}".size == 3_999_991)
 }
 
 fn try_long() {

@@ -5,6 +5,7 @@
 // test/targets.sh runs this under node with a small heap, and slow/defaults.sh with a full one.
 
 import ordinals { TooMuchWork, default_max_work, parse_measure, parse_rules }
+import ./helpers/inputs { nested }
 
 // What a value has many of.
 type Bulk =
@@ -21,10 +22,6 @@ type Bulk =
 type Holder = chain | sums | products | children
 
 data NothingRefused { bulk: Bulk }
-
-fn nested(opening: Str, inner: Str, levels: Size) -> Text {
-  opening.repeat(levels) + inner + ")".repeat(levels)
-}
 
 // The expression that doubles a value's size for the nth time.
 fn Bulk.doubler(self, n: Size) -> Text {

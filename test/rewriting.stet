@@ -4,20 +4,10 @@
 import ordinals {
   Expression, Ordinal, TooMuchWork, from_tuple, parse, parse_expression, parse_measure, parse_rules,
 }
+import ./helpers/inputs { nested, squared }
+import ./helpers/timing { timed }
 
 const size = 100_000
-
-data WrongAnswer { job: Text }
-
-fn timed<E>(job: Str, is_right: fn() -> Bool fails E) {
-  start = Clock.monotonic()
-  if not is_right() { fail WrongAnswer { job } }
-  Console.print("{job}: {(Clock.monotonic() - start).ms()} ms")
-}
-
-fn nested(opening: Str, inner: Str, levels: Size = size) -> Text {
-  opening.repeat(levels) + inner + ")".repeat(levels)
-}
 
 fn measured(measure: Str, expression: Str) -> Ordinal {
   parse_measure(measure).ordinal_of(parse_expression(expression))
@@ -30,17 +20,18 @@ fn passes(measure: Str, rules: Str) -> Bool {
 
 fn try_large() {
   count = Ordinal.from_int(size)
-  list = nested("cons(a, ", "a")
+  list = nested("cons(a, ", "a", size)
   counting = "a = 0\ncons(x, y) = x + y + 1"
   timed("long list", () => measured(counting, list) == count)
   timed(
     "long list, long answer",
     () => measured("a = 0\ncons(x, y) = x + 10*y + 1", list) == parse("1".repeat(size)),
   )
-  timed(
-    "deep rule",
-    () => passes(counting, "cons(a, {nested("cons(?x, ", "?y")}) -> {nested("cons(?x, ", "?y")}"),
-  )
+  timed("deep rule", () => {
+    side = nested("cons(?x, ", "?y", size)
+    passes(counting, "cons(a, {side}) -> {side}")
+  })
+
   timed("many rules", () => passes(counting, "cons(?x, ?y) -> ?y\n".repeat(size)))
 
   item = from_tuple(List.filled(20, 1))
@@ -75,8 +66,8 @@ fn refused<T, E>(job: Str, work: fn() -> T fails E | TooMuchWork) {
 fn try_too_large() {
   for leaf in ["2", "3", "[w + 1]", "[w^w + w + 1]"] {
     squaring = "a = {leaf}\nsq(x) = x*x"
-    refused("squares of {leaf}", () => measured(squaring, nested("sq(", "a", 60)))
-    refused("squares of {leaf} + x", () => passes(squaring, "{nested("sq(", "?x", 60)} -> ?x"))
+    refused("squares of {leaf}", () => measured(squaring, squared("a", 60)))
+    refused("squares of {leaf} + x", () => passes(squaring, "{squared("?x", 60)} -> ?x"))
   }
 
   factors = List.filled_by(60, n => "[w^{1 << n} + 1]")
@@ -84,17 +75,20 @@ fn try_too_large() {
   refused("doubling terms", () => parse_measure("a = {factors.join("*")}"))
   refused(
     "many products",
-    () => measured("a = 1\nf(x) = x + 0*(({half})*({half}))", nested("f(", "a")),
+    () => measured("a = 1\nf(x) = x + 0*(({half})*({half}))", nested("f(", "a", size)),
   )
   refused("many sums", () => parse_measure("a = {factors[..16].join("*")}{" + 1".repeat(size)}"))
-  refused("a term for each item", () => measured("a = 0\nf(x) = [w]*x + 1", nested("f(", "a")))
+  refused(
+    "a term for each item",
+    () => measured("a = 0\nf(x) = [w]*x + 1", nested("f(", "a", size)),
+  )
   refused(
     "ten sums for each digit",
-    () => measured("a = 0\ncons(x, y) = x{" + y".repeat(10)} + 1", nested("cons(a, ", "a")),
+    () => measured("a = 0\ncons(x, y) = x{" + y".repeat(10)} + 1", nested("cons(a, ", "a", size)),
   )
   refused(
     "a long formula at each level",
-    () => measured("a = 1\nf(x) = x{"*x".repeat(size)}", nested("f(", "a")),
+    () => measured("a = 1\nf(x) = x{"*x".repeat(size)}", nested("f(", "a", size)),
   )
 
   variables = List.filled_by(size, n => "f(?x{n}, ").join("") + "a" + ")".repeat(size)

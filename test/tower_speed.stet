@@ -1,8 +1,8 @@
 // An ordinal is stored differently from about 100 levels down. That mustn't make anything slow.
 
 import ordinals { Ordinal, from_bag, from_tuple, parse }
+import ./helpers/timing { timed }
 
-data WrongAnswer { job: Text, levels: Size }
 data SlowWhenDeep { job: Text, levels: Size }
 
 // Gives `is_right` towers on both sides of that depth, each with a sum of it and 100,000 other
@@ -13,9 +13,8 @@ fn try_depths(job: Str, is_right: fn(Ordinal, Ordinal) -> Bool) {
     tower = parse("w^".repeat(levels) + "2")
     wide = tower.add(from_tuple(List.filled(100_000, 1)))
     start = Clock.monotonic()
-    if not is_right(tower, wide) { fail WrongAnswer { job, levels } }
+    timed("{job}, {levels} levels", () => is_right(tower, wide))
     time = Clock.monotonic() - start
-    Console.print("{job}, {levels} levels: {time.ms()} ms")
     if time > (shallow else time) * 10 + 2s { fail SlowWhenDeep { job, levels } }
     shallow = shallow else time
   }

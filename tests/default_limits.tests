@@ -4,6 +4,7 @@
 import ordinals {
   FailedRule, Ordinal, TooLarge, from_tuple, parse, parse_expression, parse_measure, parse_rules,
 }
+import /test/helpers/inputs { nested, squared }
 
 // Returns "w^count*coefficient + … + w^1*coefficient".
 fn falling_powers(count: Size, coefficient: Int = 1) -> Text {
@@ -13,7 +14,7 @@ fn falling_powers(count: Size, coefficient: Int = 1) -> Text {
 test "a long list of large items is measured, nested either way" {
   set_time_limit(300s)
   (opening, closing) = each(("cons(a, ", ")"), ("cons(", ", a)"))
-  list = parse_expression(opening.repeat(100_000) + "a" + closing.repeat(100_000))
+  list = parse_expression(nested(opening, "a", 100_000, closing))
   measure = parse_measure("a = [{falling_powers(40)}]\ncons(x, y) = x + y")
   expect measure.ordinal_of(list) == parse(falling_powers(40, 100_001))
 }
@@ -28,7 +29,7 @@ test "a short measure that makes many wide values is read" {
 test "a rule that makes many long polynomials is checked" {
   set_time_limit(300s)
   measure = parse_measure("a = 1\nsq(x) = x*x\nf(x) = x{"*1".repeat(30_000)}")
-  rules = parse_rules("f({"sq(".repeat(8)}?x{")".repeat(8)}) -> a")
+  rules = parse_rules("f({squared("?x", 8)}) -> a")
   expect measure.check_rules(rules) fails FailedRule {
     number: 1,
     reason: :constants(Ordinal.one(), Ordinal.one()),

@@ -2,8 +2,9 @@ import ordinals {
   Expression, Measure, Misfit, NoFloor, NotRising, ParseError, TooMuchWork, parse_expression,
   parse_measure,
 }
+import /test/helpers/inputs { squared }
+import ./samples { regrouping }
 
-const regrouping = "a = 0\nmul(x, y) = 2*x + y + 1"
 const retrying = "done = 0\ntry(x) = x + 1\nmirror(x) = x + [w]\ntwice(x) = 2*x"
 const squaring = "a = 2\nsq(x) = x*x"
 
@@ -67,19 +68,15 @@ test refusal {
   "a = 0 b = 1"           => "1:7 expected the end of the line"
 }
 
-fn squared(times: Size, inner: Str) -> Expression {
-  parse_expression("sq(".repeat(times) + inner + ")".repeat(times))
-}
-
 test "repeated squaring is too large" {
-  expect parse_measure(squaring).ordinal_of(squared(60, "a")) fails TooMuchWork {
+  expect parse_measure(squaring).ordinal_of(parse_expression(squared("a", 60))) fails TooMuchWork {
     max_work: 2_000_000_000,
   }
 }
 
 test "a label that doesn't fit is named, even after a part that's too large" {
   measure = parse_measure("{squaring}\nadd(x, y) = x + y")
-  expect measure.ordinal_of(Expression("add", [squared(60, "a"), Expression("b")])) fails Misfit {
+  expect measure.ordinal_of(parse_expression("add({squared("a", 60)}, b)")) fails Misfit {
     label: "b",
     ..,
   }
@@ -87,11 +84,10 @@ test "a label that doesn't fit is named, even after a part that's too large" {
 
 test "the caller chooses the limit" {
   measure = parse_measure(squaring)
-  expect measure.ordinal_of(squared(16, "a"), max_work: 100_000) fails TooMuchWork {
-    max_work: 100_000,
-  }
+  squares = parse_expression(squared("a", 16))
+  expect measure.ordinal_of(squares, max_work: 100_000) fails TooMuchWork { max_work: 100_000 }
 
-  expect measure.ordinal_of(squared(16, "a"), max_work: 1_000_000).to_nat()?.bit_length() == 65_537
+  expect measure.ordinal_of(squares, max_work: 1_000_000).to_nat()?.bit_length() == 65_537
   expect parse_measure("a = 1{" * [w + 1]".repeat(50)}", max_work: 100_000) fails TooMuchWork {
     max_work: 100_000,
   }

@@ -1,6 +1,7 @@
 import ordinals { FailedRule, ParseError, TooMuchWork, parse_measure, parse_rules }
+import /test/helpers/inputs { squared }
+import ./samples { regrouping }
 
-const regrouping = "a = 0\nmul(x, y) = 2*x + y + 1"
 const regroup = "mul(mul(?x, ?y), ?z) -> mul(?x, mul(?y, ?z))"
 
 fn verdict(measure: Str, rules: Str) -> Text {
@@ -65,25 +66,23 @@ test "a label that doesn't fit fails the first rule that has it" {
 
 expect verdict(regrouping, each("", "\n \r\n")) == "passes"
 
-fn squared(times: Size) -> Text { "sq(".repeat(times) + "?x" + ")".repeat(times) }
-
 test "repeated squaring is too large, which isn't a rule that fails" {
   set_time_limit(120s)
-  expect verdict("a = 2\nsq(x) = x*x", "{squared(60)} -> ?x") fails TooMuchWork { .. }
+  expect verdict("a = 2\nsq(x) = x*x", "{squared("?x", 60)} -> ?x") fails TooMuchWork { .. }
 }
 
 test "a check stops at the first rule that fails or is too large" {
   set_time_limit(120s)
   measure = "a = 2\nsq(x) = x*x"
   failing = "sq(?x) -> sq(?x)"
-  too_large = "{squared(60)} -> ?x"
+  too_large = "{squared("?x", 60)} -> ?x"
   expect verdict(measure, "{failing}\n{too_large}")
     == "rule 1 fails: the constant is 4 on the left and 4 on the right"
   expect verdict(measure, "{too_large}\n{failing}") fails TooMuchWork { .. }
 }
 
 test "a variable's power may be too large for an Int" {
-  expect verdict("a = 0\nsq(x) = x*x\ns(x) = x + 1", "s(?x) -> {squared(64)}")
+  expect verdict("a = 0\nsq(x) = x*x\ns(x) = x + 1", "s(?x) -> {squared("?x", 64)}")
     == "rule 1 fails: the coefficient of ?x^18446744073709551616 is 0 on the left and 1 on the right"
 }
 

@@ -1,10 +1,13 @@
-// Ordinals for the other tests to try.
+// Ordinals and other inputs for the other tests to try.
 
 import big { Nat }
 import ordinals { Ordinal, parse }
 
 // There are so few of these that generated lists of them often tie.
 pub type Digit = Int where 0 <= it <= 2
+
+// A measure that falls when a product is regrouped to the right.
+pub const regrouping = "a = 0\nmul(x, y) = 2*x + y + 1"
 
 // Every ordinal whose coefficients are at most 2, and whose exponents are 0, 1, w or w + 1.
 pub fn small_world() -> List<Ordinal> {

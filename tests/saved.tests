@@ -2,7 +2,8 @@
 
 import bytes { Bytes }
 import json { Json }
-import ordinals { Ordinal, Tree, from_tree, parse }
+import ordinals { Ordinal, from_tree, parse }
+import /test/helpers/inputs { chain }
 import ./samples { LargeSample }
 
 data Checkpoint is Bytes, Json { current: Ordinal, visits: Map<Ordinal, Int> }
@@ -61,9 +62,7 @@ test "a coefficient may be longer than the 5,000 digits that a Nat's own JSON al
 }
 
 test "a long chain's ordinal reads back from JSON, as a field and as a key" {
-  var chain = Tree {}
-  for _ in 0..each(1003, 100_000) { chain = Tree { children: [chain] } }
-  current = from_tree(chain)
+  current = from_tree(chain(each(1003, 100_000)))
   checkpoint = Checkpoint { current, visits: Map.of_pairs([(current, 1)]) }
   saved = json.encode(checkpoint)
   expect json.decode<Checkpoint>(saved) == checkpoint

@@ -6,6 +6,7 @@ import ordinals {
   Expression, InfinitePart, Ordinal, ParseError, Tree, check_descent, from_bag, from_ordinal_tuple,
   from_tree, parse, parse_expression, parse_measure, parse_rules,
 }
+import /test/helpers/inputs { chain, nested }
 
 const depth = 100_000
 
@@ -14,15 +15,11 @@ type Shape = chain | scaled | before_a_term | forked
 // A written form whose exponents are nested `depth` deep. The last of the deepest is `tip`.
 fn Shape.written(self, tip: Int) -> Text {
   match self {
-    :chain => nested("w^{tip}", ")", depth - 1)
-    :scaled => nested("w^{tip}", ")*2", depth - 1)
-    :before_a_term => nested("w^{tip}", ") + 1", depth - 1)
-    :forked => "w^({nested("w^9", ")", depth - 2)}) + w^({nested("w^{tip}", ")", depth - 2)})"
+    :chain => nested("w^(", "w^{tip}", depth - 1)
+    :scaled => nested("w^(", "w^{tip}", depth - 1, closing: ")*2")
+    :before_a_term => nested("w^(", "w^{tip}", depth - 1, closing: ") + 1")
+    :forked => "{nested("w^(", "w^9", depth - 1)} + {nested("w^(", "w^{tip}", depth - 1)}"
   }
-}
-
-fn nested(inner: Str, closing: Str, levels: Size) -> Text {
-  "w^(".repeat(levels) + inner + closing.repeat(levels)
 }
 
 fn check_usable(text: Str, written: Str, larger_text: Str) {
@@ -55,7 +52,7 @@ test "so can a text that forks again and again" {
   set_time_limit(120s)
   var text = "w^2"
   for _ in 0..9 {
-    branch = nested(text, ")", 127)
+    branch = nested("w^(", text, 127)
     text = "w^({branch} + 1) + w^({branch})"
   }
 
@@ -72,7 +69,7 @@ test "a tuple with a deep part is measured, or refused" {
 test "a deep expression is read, printed and measured" {
   set_time_limit(120s)
   (opening, closing) = each(("try(", ")"), ("cons(a, ", ")"), ("snoc(", ", a)"))
-  text = opening.repeat(depth) + "done" + closing.repeat(depth)
+  text = nested(opening, "done", depth, closing)
   expression = parse_expression(text)
   expect "{expression}" == text
   measure = parse_measure("done = 0\na = 1\ntry(x) = x + 1\ncons(x, y) = x + y\nsnoc(x, y) = x + y")
@@ -84,25 +81,19 @@ test "a long list is built in code" {
   set_time_limit(120s)
   var list = Expression("nil")
   for _ in 0..depth { list = Expression("cons", [Expression("a"), list]) }
-  expect "{list}" == "cons(a, ".repeat(depth) + "nil" + ")".repeat(depth)
+  expect "{list}" == nested("cons(a, ", "nil", depth)
 }
 
 test "a deep formula is read and applied" {
   set_time_limit(120s)
-  measure = parse_measure("a = 0\nf(x) = {"(1 + ".repeat(depth)}x{")".repeat(depth)}")
+  measure = parse_measure("a = 0\nf(x) = {nested("(1 + ", "x", depth)}")
   expect measure.ordinal_of(parse_expression("f(a)")) == Ordinal.from_int(depth)
 }
 
 test "a deep rule is read and checked" {
   set_time_limit(120s)
-  rules = parse_rules("{"try(".repeat(depth)}?x{")".repeat(depth)} -> ?x")
+  rules = parse_rules("{nested("try(", "?x", depth)} -> ?x")
   expect parse_measure("done = 0\ntry(x) = x + 1").check_rules(rules) succeeds
-}
-
-fn chain(nodes: Size) -> Tree {
-  var tree = Tree {}
-  for _ in 0..nodes { tree = Tree { children: [tree] } }
-  tree
 }
 
 test "a deep tree is measured" {
