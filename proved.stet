@@ -20,6 +20,31 @@ import ./theory/sums
 import ./theory/tuples
 import ./theory/writing { written }
 
+// ---- Order and numbers ----
+
+// Any two ordinals compare one way, and `compare` calls them equal only if they're `==`.
+pub proof fn comparison_is_total(a: Ordinal, b: Ordinal) {
+  claim a.compare(b) == -b.compare(a)
+  claim (a.compare(b) == 0) == (a == b)
+
+  a.equals_by_form(b)
+  forms.order_is_total(a.form(), b.form())
+}
+
+pub proof fn comparison_is_transitive(a: Ordinal, b: Ordinal, c: Ordinal) {
+  claim if a.is_less_than(b) and b.is_less_than(c) { a.is_less_than(c) }
+
+  forms.order_is_transitive(a.form(), b.form(), c.form())
+}
+
+pub fn a_number_converts_back(n: ordinals.Natural) -> Bool {
+  claim result
+
+  Ordinal.from_int(n).to_int() == n
+}
+
+// ---- Text ----
+
 // Equal ordinals look the same, and different ones don't.
 pub fn each_ordinal_has_its_own_text(a: Ordinal, b: Ordinal) -> Bool {
   claim result == (a == b)
@@ -65,151 +90,19 @@ pub fn outside_text_has_one_limit(text: Str) -> (Bool, Bool) {
   (is_read, true)
 }
 
-// Any two ordinals compare one way, and `compare` calls them equal only if they're `==`.
-pub proof fn comparison_is_total(a: Ordinal, b: Ordinal) {
-  claim a.compare(b) == -b.compare(a)
-  claim (a.compare(b) == 0) == (a == b)
+// ---- The textbook definitions ----
+//
+// These say what sums, products and powers are at 0, at b + 1 and at a limit, without mentioning
+// normal forms. So a slip that the code shared with its formula would break one. The step to b + 1
+// follows from the laws for 1 here, by `addition_is_associative`, `multiplication_distributes` and
+// `exponents_add`.
 
-  a.equals_by_form(b)
-  forms.order_is_total(a.form(), b.form())
-}
-
-pub proof fn comparison_is_transitive(a: Ordinal, b: Ordinal, c: Ordinal) {
-  claim if a.is_less_than(b) and b.is_less_than(c) { a.is_less_than(c) }
-
-  forms.order_is_transitive(a.form(), b.form(), c.form())
-}
-
-pub fn a_number_converts_back(n: ordinals.Natural) -> Bool {
+pub fn first_sums_and_products(a: Ordinal) -> Bool {
   claim result
 
-  Ordinal.from_int(n).to_int() == n
-}
-
-pub fn addition_is_associative(a: Ordinal, b: Ordinal, c: Ordinal) -> Bool {
-  claim result
-
-  proof sums.plus_is_associative(a.form(), b.form(), c.form())
-  are_equal(a.add(b).add(c), a.add(b.add(c)))
-}
-
-// Progress in the last part of a sum is never lost.
-pub fn addition_keeps_order(a: Ordinal, b: Ordinal, c: Ordinal) -> Bool {
-  claim result == b.is_less_than(c)
-
-  proof sums.plus_keeps_order(a.form(), b.form(), c.form())
-  a.add(b).is_less_than(a.add(c))
-}
-
-pub fn addition_undoes_subtraction(a: Ordinal, start: Ordinal) -> Bool {
-  claim result
-
-  rest = a.checked_sub(start) else return a.is_less_than(start)
-  proof sums.plus_undoes_minus(a.form(), start.form())
-  are_equal(start.add(rest), a)
-}
-
-pub fn multiplication_is_associative(a: Ordinal, b: Ordinal, c: Ordinal) -> Bool {
-  claim result
-
-  proof products.times_is_associative(a.form(), b.form(), c.form())
-  are_equal(a.mul(b).mul(c), a.mul(b.mul(c)))
-}
-
-pub fn multiplication_distributes(a: Ordinal, b: Ordinal, c: Ordinal) -> Bool {
-  claim result
-
-  proof products.times_distributes(a.form(), b.form(), c.form())
-  are_equal(a.mul(b.add(c)), a.mul(b).add(a.mul(c)))
-}
-
-// Progress in the last factor of a product is never lost, unless the first is 0.
-pub fn multiplication_keeps_order(a: Ordinal, b: Ordinal, c: Ordinal) -> Bool {
-  claim result
-
-  if a.is_zero() or not b.is_less_than(c) { return true }
-  proof products.times_keeps_order(a.form(), b.form(), c.form())
-  a.mul(b).is_less_than(a.mul(c))
-}
-
-pub fn division_rebuilds_the_dividend(dividend: Ordinal, divisor: Ordinal) -> Bool {
-  claim result
-
-  found = dividend.div_rem(divisor) else return divisor.is_zero()
-  are_equal(divisor.mul(found.quotient).add(found.remainder), dividend)
-    and found.remainder.is_less_than(divisor)
-}
-
-// A power is only refused if it really has more than `max_size` terms, or a first coefficient of
-// more than that many bits, or else an infinite base and too much length.
-pub fn a_power_that_fits_is_given(a: Ordinal, b: Ordinal, max_size: Size) -> Bool {
-  spec power = powers.raised(a.form(), b.form())
-
-  claim if sizes.fits(power, max_size)
-      and (a.is_finite() or sizes.length(power) <= max(2 * max_size, 1_000_000)) {
-    result
-  }
-
-  proof sizes.size_of_power(a.form(), b.form(), max_size)
-  _ = a.pow(b, max_size) catch _ { return false }
-  true
-}
-
-// Length never refuses a power whose written form is under a million bytes.
-pub fn length_refuses_no_short_power(a: Ordinal, b: Ordinal, max_size: Size) -> Bool {
-  spec power = powers.raised(a.form(), b.form())
-
-  claim if written(power).size < 1_000_000 {
-    result == not sizes.has_too_many_terms_or_bits(a.form(), b.form(), max_size)
-  }
-
-  proof sizes.length_fits_in_text(power)
-  _ = a.pow(b, max_size) catch _ { return false }
-  true
-}
-
-// A limit's powers have no more terms than it does, and `max_size` holds the others down.
-pub fn max_size_bounds_a_power(a: Ordinal, b: Ordinal, max_size: Size) -> Bool {
-  require max_size > 0
-  claim result
-
-  proof sizes.size_of_power(a.form(), b.form(), max_size)
-  power = a.pow(b, max_size) catch _ { return true }
-  proof a.counting_terms()
-  proof power.counting_terms()
-  bits = power.terms().first()?.coefficient.bit_length() else 0
-  max_terms = if a.is_limit() { a.terms().size } else { max_size }
-  power.terms().size <= max_terms and (not a.is_finite() or bits <= max_size)
-}
-
-pub fn max_size_bounds_a_length(a: Ordinal, b: Ordinal, max_size: Size) -> Ordinal {
-  require not a.is_finite()
-  claim if succeeds { sizes.length(result.form()) <= max(2 * max_size, 1_000_000) }
-
-  a.pow(b, max_size)
-}
-
-// However long its terms are, no power of an infinite base that's given by default can fill a heap.
-pub fn a_default_power_is_never_huge(a: Ordinal, b: Ordinal) -> Ordinal {
-  require not a.is_finite()
-  claim if succeeds { sizes.length(result.form()) <= 2_000_000 }
-
-  a.pow(b)
-}
-
-// This goes by the bits that the answer really has, and not by an estimate of them.
-pub fn max_size_is_exact_for_a_finite_base(a: Ordinal, b: Ordinal, max_size: Size) {
-  require a.is_finite(), Ordinal.one().is_less_than(a), not b.is_zero()
-  claim fails == (sizes.leading_bits(powers.raised(a.form(), b.form())) > max_size)
-
-  proof sizes.size_of_power(a.form(), b.form(), max_size)
-  _ = a.pow(b, max_size)
-}
-
-pub fn max_size_is_a_million_by_default(a: Ordinal, b: Ordinal) {
-  claim fails == is_too_large(a.form(), b.form(), 1_000_000)
-
-  _ = a.pow(b)
+  are_equal(a.add(Ordinal.zero()), a)
+    and a.mul(Ordinal.zero()).is_zero()
+    and are_equal(a.mul(Ordinal.one()), a)
 }
 
 pub fn first_powers(a: Ordinal, max_size: Size) -> Bool {
@@ -222,41 +115,6 @@ pub fn first_powers(a: Ordinal, max_size: Size) -> Bool {
   proof powers.first_power(a.form())
   are_equal(a.pow(Ordinal.zero(), max_size), Ordinal.one())
     and are_equal(a.pow(Ordinal.one(), max_size), a)
-}
-
-pub fn exponents_add(a: Ordinal, b: Ordinal, c: Ordinal, max_size: Size) -> Bool {
-  claim if succeeds { result }
-  claim fails
-    == (is_too_large(a.form(), b.form(), max_size)
-      or is_too_large(a.form(), c.form(), max_size)
-      or is_too_large(a.form(), sums.plus(b.form(), c.form()), max_size))
-
-  proof powers.exponents_add(a.form(), b.form(), c.form())
-  are_equal(a.pow(b.add(c), max_size), a.pow(b, max_size).mul(a.pow(c, max_size)))
-}
-
-// Progress in an exponent is never lost or made up, unless the base is 0 or 1.
-pub fn powers_keep_order(a: Ordinal, b: Ordinal, c: Ordinal, max_size: Size) -> Bool {
-  claim if succeeds { result }
-  claim fails
-    == (is_too_large(a.form(), b.form(), max_size) or is_too_large(a.form(), c.form(), max_size))
-
-  if not Ordinal.one().is_less_than(a) { return true }
-  proof powers.raised_keeps_order(a.form(), b.form(), c.form())
-  proof forms.order_is_total(b.form(), c.form())
-  proof forms.order_is_total(powers.raised(a.form(), b.form()), powers.raised(a.form(), c.form()))
-  a.pow(b, max_size).compare(a.pow(c, max_size)) == b.compare(c)
-}
-
-// The laws from here to the natural sum's complete the textbook definitions of the arithmetic,
-// which don't mention normal forms. So a slip that the code shared with its formula would break
-// one.
-pub fn first_sums_and_products(a: Ordinal) -> Bool {
-  claim result
-
-  are_equal(a.add(Ordinal.zero()), a)
-    and a.mul(Ordinal.zero()).is_zero()
-    and are_equal(a.mul(Ordinal.one()), a)
 }
 
 // These are the cases that the laws about keeping order leave out.
@@ -310,6 +168,158 @@ pub proof fn powers_are_continuous(a: Ordinal, limit: Ordinal, c: Ordinal, max_s
 
   definitions.raised_is_continuous(a.form(), limit.form(), c.form())
 }
+
+// ---- Sums and differences ----
+
+pub fn addition_is_associative(a: Ordinal, b: Ordinal, c: Ordinal) -> Bool {
+  claim result
+
+  proof sums.plus_is_associative(a.form(), b.form(), c.form())
+  are_equal(a.add(b).add(c), a.add(b.add(c)))
+}
+
+// Progress in the last part of a sum is never lost.
+pub fn addition_keeps_order(a: Ordinal, b: Ordinal, c: Ordinal) -> Bool {
+  claim result == b.is_less_than(c)
+
+  proof sums.plus_keeps_order(a.form(), b.form(), c.form())
+  a.add(b).is_less_than(a.add(c))
+}
+
+pub fn addition_undoes_subtraction(a: Ordinal, start: Ordinal) -> Bool {
+  claim result
+
+  rest = a.checked_sub(start) else return a.is_less_than(start)
+  proof sums.plus_undoes_minus(a.form(), start.form())
+  are_equal(start.add(rest), a)
+}
+
+// ---- Products and division ----
+
+pub fn multiplication_is_associative(a: Ordinal, b: Ordinal, c: Ordinal) -> Bool {
+  claim result
+
+  proof products.times_is_associative(a.form(), b.form(), c.form())
+  are_equal(a.mul(b).mul(c), a.mul(b.mul(c)))
+}
+
+pub fn multiplication_distributes(a: Ordinal, b: Ordinal, c: Ordinal) -> Bool {
+  claim result
+
+  proof products.times_distributes(a.form(), b.form(), c.form())
+  are_equal(a.mul(b.add(c)), a.mul(b).add(a.mul(c)))
+}
+
+// Progress in the last factor of a product is never lost, unless the first is 0.
+pub fn multiplication_keeps_order(a: Ordinal, b: Ordinal, c: Ordinal) -> Bool {
+  claim result
+
+  if a.is_zero() or not b.is_less_than(c) { return true }
+  proof products.times_keeps_order(a.form(), b.form(), c.form())
+  a.mul(b).is_less_than(a.mul(c))
+}
+
+pub fn division_rebuilds_the_dividend(dividend: Ordinal, divisor: Ordinal) -> Bool {
+  claim result
+
+  found = dividend.div_rem(divisor) else return divisor.is_zero()
+  are_equal(divisor.mul(found.quotient).add(found.remainder), dividend)
+    and found.remainder.is_less_than(divisor)
+}
+
+// ---- Powers ----
+
+pub fn exponents_add(a: Ordinal, b: Ordinal, c: Ordinal, max_size: Size) -> Bool {
+  claim if succeeds { result }
+  claim fails
+    == (is_too_large(a.form(), b.form(), max_size)
+      or is_too_large(a.form(), c.form(), max_size)
+      or is_too_large(a.form(), sums.plus(b.form(), c.form()), max_size))
+
+  proof powers.exponents_add(a.form(), b.form(), c.form())
+  are_equal(a.pow(b.add(c), max_size), a.pow(b, max_size).mul(a.pow(c, max_size)))
+}
+
+// Progress in an exponent is never lost or made up, unless the base is 0 or 1.
+pub fn powers_keep_order(a: Ordinal, b: Ordinal, c: Ordinal, max_size: Size) -> Bool {
+  claim if succeeds { result }
+  claim fails
+    == (is_too_large(a.form(), b.form(), max_size) or is_too_large(a.form(), c.form(), max_size))
+
+  if not Ordinal.one().is_less_than(a) { return true }
+  proof powers.raised_keeps_order(a.form(), b.form(), c.form())
+  proof forms.order_is_total(b.form(), c.form())
+  proof forms.order_is_total(powers.raised(a.form(), b.form()), powers.raised(a.form(), c.form()))
+  a.pow(b, max_size).compare(a.pow(c, max_size)) == b.compare(c)
+}
+
+// ---- Which powers are refused ----
+
+// A power is only refused if it really has more than `max_size` terms, or a first coefficient of
+// more than that many bits, or else an infinite base and too much length.
+pub fn a_power_that_fits_is_given(a: Ordinal, b: Ordinal, max_size: Size) -> Bool {
+  spec power = powers.raised(a.form(), b.form())
+
+  claim if sizes.fits(power, max_size)
+      and (a.is_finite() or sizes.length(power) <= max(2 * max_size, 1_000_000)) {
+    result
+  }
+
+  proof sizes.size_of_power(a.form(), b.form(), max_size)
+  _ = a.pow(b, max_size) catch _ { return false }
+  true
+}
+
+// Length never refuses a power whose written form is under a million bytes.
+pub fn length_refuses_no_short_power(a: Ordinal, b: Ordinal, max_size: Size) -> Bool {
+  spec power = powers.raised(a.form(), b.form())
+
+  claim if written(power).size < 1_000_000 {
+    result == not sizes.has_too_many_terms_or_bits(a.form(), b.form(), max_size)
+  }
+
+  proof sizes.length_fits_in_text(power)
+  _ = a.pow(b, max_size) catch _ { return false }
+  true
+}
+
+// A limit's powers have no more terms than it does, and `max_size` holds the others down.
+pub fn max_size_bounds_a_power(a: Ordinal, b: Ordinal, max_size: Size) -> Bool {
+  require max_size > 0
+  claim result
+
+  proof sizes.size_of_power(a.form(), b.form(), max_size)
+  power = a.pow(b, max_size) catch _ { return true }
+  proof a.counting_terms()
+  proof power.counting_terms()
+  bits = power.terms().first()?.coefficient.bit_length() else 0
+  max_terms = if a.is_limit() { a.terms().size } else { max_size }
+  power.terms().size <= max_terms and (not a.is_finite() or bits <= max_size)
+}
+
+pub fn max_size_bounds_a_length(a: Ordinal, b: Ordinal, max_size: Size) -> Ordinal {
+  require not a.is_finite()
+  claim if succeeds { sizes.length(result.form()) <= max(2 * max_size, 1_000_000) }
+
+  a.pow(b, max_size)
+}
+
+// This goes by the bits that the answer really has, and not by an estimate of them.
+pub fn max_size_is_exact_for_a_finite_base(a: Ordinal, b: Ordinal, max_size: Size) {
+  require a.is_finite(), Ordinal.one().is_less_than(a), not b.is_zero()
+  claim fails == (sizes.leading_bits(powers.raised(a.form(), b.form())) > max_size)
+
+  proof sizes.size_of_power(a.form(), b.form(), max_size)
+  _ = a.pow(b, max_size)
+}
+
+pub fn max_size_is_a_million_by_default(a: Ordinal, b: Ordinal) {
+  claim fails == is_too_large(a.form(), b.form(), 1_000_000)
+
+  _ = a.pow(b)
+}
+
+// ---- The natural sum and product ----
 
 pub fn natural_sum_ignores_order(a: Ordinal, b: Ordinal, c: Ordinal) -> Bool {
   claim result
@@ -369,18 +379,10 @@ pub fn natural_product_adds_exponents(a: Ordinal, b: Ordinal) -> Bool {
   )
 }
 
-// Of two tuples of one length, the one that's smaller at their first difference gets the smaller
-// ordinal.
-pub fn tuples_keep_order(a: [Int], b: [Int], at: Size) -> Bool {
-  require a.size == b.size, at < a.size, a[..at] == b[..at], 0 <= a[at] < b[at]
-  claim if succeeds { result }
-  claim fails == (a.any(part => part < 0) or b.any(part => part < 0))
+// ---- Tuples ----
 
-  proof tuples.first_difference_decides(a, b, at)
-  from_tuple(a).is_less_than(from_tuple(b))
-}
-
-// A tuple's ordinal falls, stays level or rises exactly when the tuple does.
+// A tuple's ordinal falls, stays level or rises exactly when the tuple does, by its first
+// difference from another of its length.
 pub fn tuples_compare_exactly(a: [Int], b: [Int]) -> Int {
   require a.size == b.size, a.all(part => part >= 0), b.all(part => part >= 0)
   claim succeeds and (result < 0) == tuples.is_smaller_tuple(a, b)
@@ -425,6 +427,8 @@ pub fn ordinal_tuples_compare_exactly(a: [Ordinal], b: [Ordinal]) -> Int {
   proof tuples.ordinal_tuple_order_is_exact(forms_of(b), forms_of(a))
   order
 }
+
+// ---- Bags and trees ----
 
 // A bag's ordinal falls or rises exactly when the bag does, in the multiset order.
 pub fn bags_compare_exactly(a: [Ordinal], b: [Ordinal]) -> Int {
@@ -476,6 +480,8 @@ pub fn pruning_lowers_a_tree(after: Tree, before: Tree) -> Bool {
   from_tree(after).is_less_than(from_tree(before))
 }
 
+// ---- Descent ----
+
 // A process that comes back to an earlier state never passes the check.
 pub fn a_cycle_is_caught(run: [Ordinal], first: Size, again: Size) -> Bool {
   require first < again < run.size
@@ -495,6 +501,8 @@ proof fn later_is_less(run: [Ordinal], earlier: Int, later: Int) {
     forms.order_is_transitive(run[later].form(), run[later - 1].form(), run[earlier].form())
   }
 }
+
+// ---- Rewrite rules ----
 
 // If rules pass the check, then using one once, anywhere in an expression that the measure fits,
 // gives another that it fits, whose ordinal is lower. That holds even if they're too large to work
@@ -568,6 +576,8 @@ proof fn rewriting_descends(
     measure.form_of(run[0]),
   )
 }
+
+// ---- Helpers for the laws ----
 
 fn are_equal(a: Ordinal, b: Ordinal) -> Bool {
   claim result == (a.form() == b.form())

@@ -13,13 +13,6 @@ pub spec fn tuple_form(parts: [Int]) -> Form {
   if parts[0] > 0 { :term(finite(parts.size - 1), parts[0], rest) } else { rest }
 }
 
-pub proof fn first_difference_decides(a: [Int], b: [Int], at: Int) {
-  require a.size == b.size, 0 <= at < a.size, a[..at] == b[..at], 0 <= a[at] < b[at]
-  claim is_less(tuple_form(a), tuple_form(b))
-
-  if at > 0 { first_difference_decides(a[1..], b[1..], at - 1) }
-}
-
 pub spec fn is_smaller_tuple(a: [Int], b: [Int]) -> Bool {
   if a.size == 0 or b.size == 0 { return false }
   if a[0] == b[0] { is_smaller_tuple(a[1..], b[1..]) } else { a[0] < b[0] }
