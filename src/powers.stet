@@ -43,7 +43,6 @@ fn split_exponent(exponent: Ordinal) -> SplitExponent {
   claim result.count.value() == powers.units(exponent.form())
 
   Division { quotient, remainder } = exponent.div_rem(Ordinal.omega()) else never
-  proof powers.below_omega_is_finite(remainder.form())
   SplitExponent { omegas: quotient, count: remainder.to_nat() else never }
 }
 
@@ -72,6 +71,8 @@ fn finite_power(base: Nat, exponent: Ordinal, max_size: Size) -> Ordinal fails T
 
   // It may still have too many bits, but under twice `max_size`, so work it out and count them.
   coefficient = base.pow(Size(count.to_u64() else never))
+
+  // This is why a refusal can't cost much more than an answer.
   prove coefficient.bit_length() < 2 * max_size
   if coefficient.bit_length() > max_size { fail TooLarge { max_size } }
   proof products.one_changes_nothing(omegas.form())
@@ -87,7 +88,6 @@ fn Ordinal.infinite_power(self, exponent: Ordinal, max_size: Size) -> Ordinal fa
 
   SplitExponent { omegas, count } = split_exponent(exponent)
   proof powers.units_are_the_finite_term(exponent.form())
-  proof sizes.least_size_of_power(@form(), exponent.form(), max_size)
   if outgrows(count, @terms_per_factor(), max_size) { fail TooLarge { max_size } }
   proof sizes.start_is_shorter(@form(), omegas.form(), count.value())
   @repeat_after(@start_of_power(omegas, max_size), count, max_size)
@@ -143,13 +143,11 @@ fn Ordinal.repeat_after(self, start: Ordinal, count: Nat, max_size: Size) -> Ord
   }
 
   var draft = Draft(max_size)
-  proof powers.peeling(start.form(), @form(), count.value(), 1)
   var earlier = count.checked_sub(Nat.from_u64(1))
     else return draft.finish_with(Term { exponent: start, coefficient: Nat.from_u64(1) })
 
   lead = @exponent(0)
   proof @split_at(0)
-  proof products.one_changes_nothing(whole)
   proof products.one_changes_nothing(@form())
   proof powers.peeling(start.form(), @form(), earlier.value(), 1)
   spec all_but_last = repeated_after(start.form(), @form(), earlier.value())
@@ -162,7 +160,6 @@ fn Ordinal.repeat_after(self, start: Ordinal, count: Nat, max_size: Size) -> Ord
   // Each earlier factor takes in the finite term after it, and then ends in the same one itself.
   scaled_factor = @mul(Ordinal.from_nat(copy finite_term))
   while earlier.checked_sub(Nat.from_u64(1)) is some(fewer) {
-    invariant draft.max_size == max_size
     invariant whole == followed_by(
       draft.terms,
       times(repeated_after(start.form(), @form(), earlier.value()), finite_part(@form())),

@@ -44,7 +44,6 @@ pub fn Ordinal.checked_sub(self, start: Ordinal) -> Ordinal? {
   if @is_less_than(start) { return none }
   proof sums.plus_undoes_minus(@form(), start.form())
   for at in 0..@term_count() {
-    invariant at <= start.term_count() and not is_less(@tail(at), start.tail(at))
     invariant minus(@form(), start.form()) == minus(@tail(at), start.tail(at))
 
     proof @split_at(at)

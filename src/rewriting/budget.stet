@@ -84,14 +84,10 @@ fn Budget.price(self, earlier: Cost, ordinal: Ordinal, built: Built) -> Cost fai
   var steps: Natural = earlier.steps, words: Natural = earlier.words
   var sum = ordinal, built_in_sum = built, pending = List<(Ordinal, Built)>()
   loop {
-    invariant steps <= 1 << 56 and words <= 1 << 56
-
     is_held = built_in_sum is not :nothing
     if is_held { words += words_per_term }
     @check_affordable(steps, words)
     for at in 0..sum.term_count() {
-      invariant steps <= 1 << 56 and words <= 1 << 56
-
       limbs = sum.coefficient(at).bit_length() / 64
       steps += steps_per_term + limbs
       if is_held { words += words_per_term + limbs * held_words_per_limb }
