@@ -62,6 +62,7 @@ fn finite_power(base: Nat, exponent: Ordinal, max_size: Size) -> Ordinal fails T
   claim if succeeds { result.form() == raised(number, exponent.form()) }
   claim fails == is_too_large(number, exponent.form(), max_size)
   claim if fails TooLarge { max_size: named } { named == max_size }
+  claim terminates
 
   SplitExponent { omegas, count } = split_exponent(exponent)
   proof powers.units_are_the_finite_term(exponent.form())
