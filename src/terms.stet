@@ -42,9 +42,10 @@ pub fn Ordinal.terms(self) -> Frozen<List<Term>> {
   Frozen.of(terms)
 }
 
-// Returns the terms, unless the ordinal is deep enough to have a tower.
-fn Ordinal.shallow_terms(self) -> [Term]? {
-  if @tower is none { @sum.value[..] } else { none }
+// Returns the terms, unless the ordinal is deep enough to have a tower. It isn't a slice, since
+// JavaScript would then allocate one for each comparison.
+fn Ordinal.shallow_terms(self) -> read List<Term>? {
+  if @tower is none { @sum.value } else { none }
 }
 
 pub fn Ordinal.is_zero(self) -> Bool {
