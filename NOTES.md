@@ -29,7 +29,7 @@ These are the ones that neither SPEC.md nor README.md gives.
 - The limit on length is exact, and covers every power of an infinite base, even a limit's or a first power. Its `TooLarge` names `max_size`, as any other does.
 
 **Tuples and descent**
-- A shorter tuple is measured as if it had zeros in front, unless its first part is infinite. A part's `index` counts from 0.
+- The `index` of a tuple's refused part counts from 0.
 - Steps are numbered from 1: step n leads from `run[n - 1]` to `run[n]`.
 - A run with fewer than two ordinals passes the descent check, and a run needn't end at 0.
 - A step that a `Descent` refuses changes nothing, and isn't counted.
