@@ -5,8 +5,13 @@
 // A clock can't tell the two apart on a busy machine, but node's heap can, since a typed array's
 // items lie outside it. So test/targets.sh runs this with a heap that's too small for the BigInts.
 
-import ordinals { Ordinal, parse, parse_expression, parse_measure }
-import ./helpers/inputs { nested, squared }
+import bytes
+import json
+import ordinals {
+  Descent, Expression, FailedRule, Ordinal, check_descent, from_bag, from_ordinal_tuple, from_tree,
+  from_tuple, parse, parse_expression, parse_measure, parse_rules,
+}
+import ./helpers/inputs { chain, nested, squared }
 import ./helpers/timing { timed }
 
 fn measured(measure: Str, expression: Str) -> Text {
@@ -36,6 +41,63 @@ fn try_long_answers() {
   })
 }
 
+// One function can slow all the others, so this reaches every public one.
+fn try_every_call() {
+  digits = "7".repeat(5000)
+  long = parse(digits)
+  (zero, one, omega) = (Ordinal.zero(), Ordinal.one(), Ordinal.omega())
+  limit = omega.mul(long)
+  pair = limit.add(long)
+  timed("looking inside", () => {
+    long.to_nat() is some(number)
+      and Ordinal.from_nat(number) == long
+      and long.to_int() is none
+      and long.is_finite()
+      and limit.is_limit()
+      and pair.terms().count(term => term.exponent.is_zero()) == 1
+  })
+
+  timed("order and keys", () => pair.compare(limit) == 1 and Set.of([pair, limit, pair]).size == 2)
+  timed("arithmetic", () => {
+    pair.checked_sub(limit) == long
+      and pair.div_rem(omega)?.quotient == long
+      and omega.pow(long) == Ordinal.omega_to(long)
+      and one.natural_sum(omega).natural_product(long) == pair
+  })
+
+  timed("tuples, bags and trees", () => {
+    from_ordinal_tuple([long, long]) == pair
+      and from_tuple([1, 0]) == omega
+      and from_bag([zero, long]) == Ordinal.omega_to(long).add(one)
+      and from_tree(chain(2)) == omega
+  })
+
+  timed("descent", () => {
+    check_descent([pair, limit, long])
+    var descent = Descent(pair)
+    descent.step_to(long)
+    descent.current == long
+  })
+
+  timed("saving", () => {
+    json.try_decode<Ordinal>(json.encode(pair)) == pair
+      and bytes.try_decode<Ordinal>(bytes.encode(pair)) == pair
+  })
+
+  measure = parse_measure("a = {digits}")
+  timed("measuring", () => measure.ordinal_of(Expression("a")) == long)
+  timed("rules", () => {
+    rules = parse_rules("a -> a")
+
+    // This has to be caught, since a program gets BigInts if its `main` can fail with it.
+    measure.check_rules(rules) catch FailedRule(problem) {
+      return "{rules[0]}" == "a -> a" and "{problem}".contains(digits)
+    }
+
+    false
+  })
+}
+
 // These take 60 MB as typed arrays, and 250 MB as BigInts.
 fn try_holding_many() {
   timed("hold many", () => {
@@ -47,5 +109,6 @@ fn try_holding_many() {
 
 fn main() {
   try_long_answers()
+  try_every_call()
   try_holding_many()
 }
