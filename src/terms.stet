@@ -4,12 +4,16 @@
 // `term_count`, `exponent` and `coefficient` never copy a list, while `terms` has to if there's a
 // tower. So call `terms` only where every term goes into the answer, which costs as much anyway.
 // Code that may stop early, or that builds no terms, goes by position.
+//
+// No function may return a `read` of anything that holds a Nat, since that slows every long number
+// in a JavaScript program. test/long_numbers.stet checks this.
 
 part of ordinals
 
 fn Ordinal.term_count(self) -> Size { @terms_with_gap().size }
 
-fn Ordinal.coefficient(self, at: Size) -> read Nat {
+// This is inline so that the number isn't copied for a caller that only reads it.
+inline fn Ordinal.coefficient(self, at: Size) -> Nat {
   require at < @term_count()
 
   @terms_with_gap()[at].coefficient
@@ -42,9 +46,9 @@ pub fn Ordinal.terms(self) -> Frozen<List<Term>> {
   Frozen.of(terms)
 }
 
-// Returns the terms, unless the ordinal is deep enough to have a tower. It isn't a slice, since
-// JavaScript would then allocate one for each comparison.
-fn Ordinal.shallow_terms(self) -> read List<Term>? {
+// Returns the terms, unless the ordinal is deep enough to have a tower. It's inline, since
+// JavaScript would otherwise allocate a slice for each comparison.
+inline fn Ordinal.shallow_terms(self) -> [Term]? {
   if @tower is none { @sum.value } else { none }
 }
 

@@ -36,14 +36,13 @@ fn write_term(edit out: Text, edit pending: List<Unwritten>, sum: Ordinal, at: S
   if at >= sum.term_count() { return }
   proof sum.split_at(at)
   exponent = sum.exponent(at)
-  coefficient = sum.coefficient(at)
   if at > 0 { out.add(" + ") }
   pending.push(:terms(sum, at + 1))
   if is_bare(exponent) {
-    write_bare_term(edit out, exponent, coefficient)
+    write_bare_term(edit out, exponent, sum.coefficient(at))
   } else {
     out.add("w^(")
-    pending.push(:closing(coefficient))
+    pending.push(:closing(sum.coefficient(at)))
     proof exponent.split_at(0)
     pending.push(:terms(exponent, 0))
   }
