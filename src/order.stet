@@ -56,7 +56,9 @@ fn compare_deep(a: Ordinal, b: Ordinal) -> Int {
 
     proof ours.split_at(at)
     proof theirs.split_at(at)
-    if at == ours.term_count() or at == theirs.term_count() {
+
+    // With `==`, a build would keep a guard on each coefficient's position.
+    if at >= ours.term_count() or at >= theirs.term_count() {
       by_size = (ours.term_count() - theirs.term_count()).sign()
       if by_size != 0 { return by_size }
       pending = later

@@ -10,7 +10,7 @@
 
 part of ordinals
 
-fn Ordinal.term_count(self) -> Size { @terms_with_gap().size }
+inline fn Ordinal.term_count(self) -> Size { @terms_with_gap().size }
 
 // This is inline so that the number isn't copied for a caller that only reads it.
 inline fn Ordinal.coefficient(self, at: Size) -> Nat {

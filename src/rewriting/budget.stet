@@ -85,8 +85,11 @@ fn Budget.price(self, earlier: Cost, ordinal: Ordinal, built: Built) -> Cost fai
   var sum = ordinal, built_in_sum = built, pending = List<(Ordinal, Built)>()
   loop {
     is_held = built_in_sum is not :nothing
-    if is_held { words += words_per_term }
-    @check_affordable(steps, words)
+    if is_held {
+      words += words_per_term
+      @check_affordable(steps, words)
+    }
+
     for at in 0..sum.term_count() {
       limbs = sum.coefficient(at).bit_length() / 64
       steps += steps_per_term + limbs
