@@ -50,9 +50,11 @@ fn Job.run(self) {
   }
 }
 
-fn main() {
+pub fn run() {
   name = Env.args().first() else return Console.print(Job.all.map(job => "{job}").join(" "))
   job = Job.from_name("{name}") else fail UnknownJob { name: "{name}" }
   job.run() catch TooMuchWork(_) | TooLarge(_) { return Console.print("refused") }
   Console.print("answered")
 }
+
+fn main() { run() }

@@ -3,7 +3,7 @@
 // program, from all the code that the program can reach.
 //
 // A clock can't tell the two apart on a busy machine, but node's heap can, since a typed array's
-// items lie outside it. So test/targets.sh runs this with a heap that's too small for the BigInts.
+// items lie outside it. So test/typed_arrays.sh runs this with a heap that's too small for BigInts.
 
 import bytes
 import json

@@ -76,7 +76,7 @@ fn is_refused(bulk: Bulk, holder: Holder, doublings: Size, megabytes: Size) -> B
   false
 }
 
-fn main() {
+pub fn run() {
   megabytes = Env.args().first()?.to_int() else 64
   for bulk in Bulk.all {
     var refusals = 0, slowest = 0s
@@ -93,3 +93,5 @@ fn main() {
     Console.print("{bulk}: {refusals} refused, and the slowest call took {slowest.ms()} ms")
   }
 }
+
+fn main() { run() }

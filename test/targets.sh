@@ -16,9 +16,3 @@ built=$(mktemp -d)
 trap 'rm -r "$built"' EXIT
 stet build test/memory.stet --js "$built"
 node --max-old-space-size=64 "$built/memory.js" 64
-
-stet build test/long_numbers.stet --js "$built"
-if ! node --max-old-space-size=128 "$built/long_numbers.js"; then
-  echo "If the heap filled up, long numbers have become slow. See test/long_numbers.stet." >&2
-  exit 1
-fi

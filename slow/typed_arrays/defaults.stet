@@ -1,0 +1,9 @@
+// Runs slow/defaults.stet with its digits in JavaScript's typed arrays. Its own `main` can fail
+// with FailedRule, so that one gets BigInts. See test/long_numbers.stet.
+
+import ordinals { FailedRule }
+import /slow/defaults
+
+fn main() {
+  defaults.run() catch FailedRule(_) { panic("each rule is sound") }
+}
