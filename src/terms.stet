@@ -62,8 +62,8 @@ pub fn Ordinal.is_zero(self) -> Bool {
 pub fn Ordinal.is_finite(self) -> Bool {
   claim result == (@form() is :zero | :term(:zero, _, _))
 
-  terms = @shallow_terms() else return false
-  terms.is_empty() or terms[0].exponent.is_zero()
+  first = @sum.first() else return true
+  @tower is none and first.exponent.is_zero()
 }
 
 // Returns true for an ordinal such as w or w^2 + w, which isn't 0 and has none just before it.
