@@ -166,7 +166,9 @@ Under the defaults, this is the most that we found one call of `parse_measure`, 
 | Wasm, under node | 25 seconds | 0.7 GB |
 | JavaScript, under node | 3 minutes | 1.6 GB |
 
-**For JavaScript, node needs a heap of 2 GB,** as `--max-old-space-size=2048` gives it, and more if your own data is large.
+**For JavaScript, node needs a heap of 2 GB,** as `--max-old-space-size=2048` gives it, and more if your own data is large. A process that makes many of the largest calls in a row can grow to 2 GB.
+
+**In JavaScript, your own code can make long numbers two to four times slower,** since Stet chooses how to keep digits once for a whole program. We know of two causes: a `main` that can fail with `FailedRule`, and a function that returns a `read` of a `big.Nat`, a `Term` or a list of terms.
 
 **For a Wasm program under node 22's WASI, pass `--no-turbo-fast-api-calls`.** Without that flag, a large call can crash node. The figures for Wasm were measured with it.
 
@@ -229,6 +231,7 @@ Tests check each of these on chosen or generated inputs, and no proof covers the
 - The deepest texts can be compared, printed and used as keys without running out of stack, natively and as JavaScript and Wasm in node.
 - Trees, expressions, rules and formulas 100,000 deep work on those three targets, and a tree a million deep works natively.
 - `max_work` and `max_size` stop what's too large before it fills node's heap, and the default `max_work` measures the lists above.
+- In JavaScript, no call of this package makes a program keep its digits in the slow way.
 - An ordinal's depth doesn't make arithmetic on a wide one much slower.
 
 That no run of ordinals falls forever is a classical theorem, which isn't proved here. And a descent check only covers the run that it sees, so it doesn't prove that your process stops on other inputs.

@@ -5,8 +5,8 @@
 // tower. So call `terms` only where every term goes into the answer, which costs as much anyway.
 // Code that may stop early, or that builds no terms, goes by position.
 //
-// No function may return a `read` of anything that holds a Nat, since that slows every long number
-// in a JavaScript program. test/long_numbers.stet checks this.
+// No function may return a `read` of a Nat, a Term or a list of terms, since that slows every long
+// number in a JavaScript program. test/long_numbers.stet checks this.
 
 part of ordinals
 
